@@ -1,0 +1,30 @@
+// Ways to make levels, which several files' tests share.
+import random
+import ./level { Ink, Level, Pair, all_spots }
+import ./notation { read_drafts }
+
+// Reads rows that are joined by slashes, as in "a.b/b.a".
+pub fn sheet(rows: Str) -> Level {
+  drafts = read_drafts("Test\n{rows.replace("/", "\n")}") catch mistake {
+    panic("{mistake.reason}")
+  }
+
+  drafts[0].level
+}
+
+// A level of at least two squares, whose size and marks are chosen by the seed.
+pub fn scattered(seed: u32, largest_side: Int = 6) -> Level {
+  var rng = random.new(seed)
+  width = 1 + rng.below(largest_side)
+  height = max(1 + rng.below(largest_side), 3 - width)
+  var spots = all_spots(width, height)
+  rng.shuffle(edit spots)
+  count = 1 + rng.below(min(spots.size / 2, 1 + rng.below(4)))
+  pairs = List.filled_by(count, i => Pair {
+    ink: Ink.all[i],
+    first: spots[2 * i],
+    second: spots[2 * i + 1],
+  })
+
+  Level { width, height, pairs }
+}

@@ -1,0 +1,41 @@
+// A level is a flat sheet of squares, with pairs of matching ink marks on it.
+
+pub const max_side = 6
+
+pub type Side = Int where 1 <= it <= max_side
+pub type Coordinate = Int where 0 <= it < max_side
+
+// A square, counted from the top left corner.
+pub data Spot { x: Coordinate, y: Coordinate }
+
+// Each ink has a shape of its own, which looks the same when it's turned or mirrored.
+pub table Ink | letter: Char {
+  ring        | 'a'
+  diamond     | 'b'
+  clover      | 'c'
+  cross       | 'd'
+}
+
+pub const max_pairs = 4
+
+// The two marks of one ink. Which of them is `first` means nothing.
+pub data Pair { ink: Ink, first: Spot, second: Spot }
+
+pub data Level { width: Side, height: Side, pairs: List<Pair> }
+  where pairs.size <= max_pairs and every pair in pairs {
+    pair.first.is_within(width, height) and pair.second.is_within(width, height)
+  }
+
+// A level as the studio delivered it, under its name.
+pub data Draft { name: Text, level: Level }
+
+pub fn Spot.is_within(self, width: Side, height: Side) -> Bool { @x < width and @y < height }
+
+pub fn Level.ink_at(self, spot: Spot) -> Ink? {
+  @pairs.first_where(pair => pair.first == spot or pair.second == spot)?.ink
+}
+
+// The squares of a sheet, in reading order.
+pub fn all_spots(width: Side, height: Side) -> List<Spot> {
+  List.filled_by(width * height, at => Spot { x: at % width, y: at / width })
+}

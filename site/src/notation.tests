@@ -1,0 +1,39 @@
+import ./helpers { scattered }
+import ./level { all_spots }
+
+fn complaint(text: Str) -> Text {
+  _ = read_drafts(text) catch mistake { return "{mistake.line_number}: {mistake.reason}" }
+  "none"
+}
+
+test "reads levels, past comments, stray spaces and Windows line ends" {
+  drafts = read_drafts("# Batch 7\r\n\r\n鶴 1\r\n b.. \r\n# tricky\r\n..b\r\n\r\n\r\nBoat\r\naa")
+  expect drafts.map(draft => draft.name) == ["鶴 1", "Boat"]
+  pair = Pair { ink: :diamond, first: Spot { x: 0, y: 0 }, second: Spot { x: 2, y: 1 } }
+  expect drafts[0].level == Level { width: 3, height: 2, pairs: [pair] }
+}
+
+expect read_drafts(" \n").is_empty()
+
+test "a mistake names its line" {
+  expect complaint("a..\n.bb\n..a") == "1: This looks like a row. Put a name above it."
+  expect complaint("One\naa\n\nTwo") == "4: “Two” has no rows under it."
+  expect complaint("One\na.....a") == "2: A sheet is at most 6 by 6 squares."
+  expect complaint("One\na\n.\n.\n.\n.\n.\na") == "8: A sheet is at most 6 by 6 squares."
+  expect complaint("One\naa\n.○") == "3: A row has only dots and the letters a to d."
+  expect complaint("One\naa\n...") == "3: This row isn't as long as the first."
+  expect complaint("One\n..") == "1: “One” has no marks."
+  expect complaint("One\naab") == "1: “One” needs 2 of the mark b, and has 1."
+  expect complaint("One\naaa") == "1: “One” needs 2 of the mark a, and has 3."
+}
+
+test "what's written reads back as the same sheet" (seed: u32) {
+  level = scattered(seed)
+  [draft] = read_drafts(write_draft(Draft { name: "Crane", level })) else panic("not one level")
+  expect (draft.name, draft.level.width, draft.level.height) == ("Crane", level.width, level.height)
+  for spot in all_spots(level.width, level.height) {
+    expect draft.level.ink_at(spot) == level.ink_at(spot)
+  }
+}
+
+test "no text makes the reader panic" (lines: List<Text>) { _ = complaint(lines.join("\n")) }
