@@ -1,5 +1,6 @@
-// Ways to make levels, which several files' tests share.
+// Ways to make levels and folds, which several files' tests share.
 import random
+import ./fold { Edge, Fold }
 import ./level { Ink, Level, Pair, all_spots }
 import ./notation { read_drafts }
 
@@ -27,4 +28,15 @@ pub fn scattered(seed: u32, largest_side: Int = 6) -> Level {
   })
 
   Level { width, height, pairs }
+}
+
+// Reads folds such as "left 2, top 1".
+pub fn moves(text: Str) -> List<Fold> {
+  text.split(',').list().map(part => {
+    (edge, some(depth)) = part.trim().cut(' ') else panic("a fold is an edge and a depth")
+    Fold {
+      edge: Edge.from_name(edge) else panic("no such edge"),
+      depth: depth.to_int() else panic("not a number"),
+    }
+  })
 }
