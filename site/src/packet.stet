@@ -46,6 +46,8 @@ pub fn Packet.after(self, fold: Fold) -> Packet {
 
 pub fn Packet.is_solved(self) -> Bool { @couples.all(couple => couple.has_met) }
 
+pub fn Packet.met_count(self) -> Int { @couples.count(couple => couple.has_met) }
+
 // Whether a mark has been sealed inside the packet before meeting its match.
 pub fn Packet.is_spoiled(self) -> Bool { @couples.any(couple => couple.is_spoiled()) }
 

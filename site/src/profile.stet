@@ -1,0 +1,75 @@
+// What solving a level involves. Every label and preview on the page comes from a Profile.
+import ./fold { Fold, legal_folds }
+import ./level { Level }
+import ./solver { Limit, is_beyond, is_shortest_solution, is_solution, shortest_solutions }
+import ./tricks { Trick, uses }
+
+// Whether all of the shortest solutions use a trick, or some of them, or none.
+pub table Need | label: Str {
+  required     | "Required"
+  optional     | "Optional"
+  unused       | "Unused"
+}
+
+pub type Profile {
+  pub readonly level: Level,
+  pub readonly solutions: List<List<Fold>>,
+  pub readonly good_openings: List<Fold>,
+  required: List<Trick>,
+  possible: List<Trick>,
+}
+  claim not @solutions.is_empty()
+  claim every folds: List<Fold> { @solutions.has(folds) == is_shortest_solution(@level, folds) }
+  claim every fold: Fold {
+    @good_openings.has(fold) == @solutions.any(folds => folds.first() == fold)
+  }
+  claim every trick: Trick {
+    @required.has(trick) == @solutions.all(folds => uses(@level, folds, trick))
+  }
+  claim every trick: Trick {
+    @possible.has(trick) == @solutions.any(folds => uses(@level, folds, trick))
+  }
+
+// Returns none if the level is unsolved within the limit.
+pub fn Profile.of(level: Level, limit: Limit) -> Profile? {
+  claim (result is none) == is_beyond(level, limit)
+  claim if result is some(profile) { profile.level == level }
+
+  solutions = shortest_solutions(level, limit)
+  if solutions.is_empty() { return none }
+
+  good_openings = legal_folds(level.width, level.height)
+    .filter(fold => solutions.any(folds => folds.first() == fold))
+  required = Trick.all.filter(trick => solutions.all(folds => uses(level, folds, trick)))
+  possible = Trick.all.filter(trick => solutions.any(folds => uses(level, folds, trick)))
+  Profile { level, solutions, good_openings, required, possible }
+}
+
+pub fn Profile.need(self, trick: Trick) -> Need {
+  claim (result == :required) == every folds: List<Fold> {
+    if is_shortest_solution(@level, folds) { uses(@level, folds, trick) }
+  }
+
+  claim (result == :unused) == every folds: List<Fold> {
+    if is_shortest_solution(@level, folds) { not uses(@level, folds, trick) }
+  }
+
+  // A player who gets around a required trick always pays for it with extra folds.
+  claim every folds: List<Fold> {
+    if result == :required and is_solution(@level, folds) and not uses(@level, folds, trick) {
+      folds.size > @fold_count()
+    }
+  }
+
+  if @required.has(trick) { :required } else if @possible.has(trick) { :optional } else { :unused }
+}
+
+pub fn Profile.fold_count(self) -> Int { @solutions[0].size }
+
+pub fn Profile.opening_count(self) -> Int { legal_folds(@level.width, @level.height).size }
+
+// In hundredths: the folds that it takes, plus the share of opening folds that lead astray.
+pub fn Profile.difficulty(self) -> Int {
+  astray = @opening_count() - @good_openings.size
+  100 * @fold_count() + 100 * astray / @opening_count()
+}
