@@ -39,3 +39,28 @@ pub fn Level.ink_at(self, spot: Spot) -> Ink? {
 pub fn all_spots(width: Side, height: Side) -> List<Spot> {
   List.filled_by(width * height, at => Spot { x: at % width, y: at / width })
 }
+
+pub fn Level.mirrored(self) -> Level {
+  pairs = @pairs.map(pair => pair.moved(spot => Spot { x: @width - 1 - spot.x, y: spot.y }))
+  Level { width: @width, height: @height, pairs }
+}
+
+pub fn Level.turned_right(self) -> Level {
+  pairs = @pairs.map(pair => pair.moved(spot => Spot { x: @height - 1 - spot.y, y: spot.x }))
+  Level { width: @height, height: @width, pairs }
+}
+
+// The four rotations of the level, each followed by its mirror image.
+pub fn Level.orientations(self) -> List<Level> {
+  var found = List<Level>(), level = copy self
+  for _ in 0..4 {
+    found += [copy level, level.mirrored()]
+    level = level.turned_right()
+  }
+
+  found
+}
+
+fn Pair.moved(self, move: fn(Spot) -> Spot) -> Pair {
+  Pair { ink: @ink, first: move(@first), second: move(@second) }
+}
