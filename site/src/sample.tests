@@ -1,0 +1,22 @@
+import ./families { families }
+import ./notation { read_drafts, write_draft }
+import ./profile { Profile }
+import ./tricks { Trick }
+
+test "every sample level is one that could have been typed in" {
+  expect read_drafts(sample_batch.map(write_draft).join("\n")).size == 480
+}
+
+test "the sample has duplicates, dead ends, every length and a level for every trick" {
+  set_time_limit(120s)
+  distinct = families(sample_batch)
+  profiles = distinct.filter_map(family => Profile.of(family.original.level, 5))
+  expect 300 < profiles.size < distinct.size < sample_batch.size
+  for length in 1..=5 {
+    expect profiles.any(profile => profile.fold_count() == length)
+  }
+
+  for trick in Trick.all {
+    expect profiles.any(profile => profile.need(trick) == :required)
+  }
+}
