@@ -31,9 +31,11 @@ pub data Draft { name: Text, level: Level }
 
 pub fn Spot.is_within(self, width: Side, height: Side) -> Bool { @x < width and @y < height }
 
-pub fn Level.ink_at(self, spot: Spot) -> Ink? {
-  @pairs.first_where(pair => pair.first == spot or pair.second == spot)?.ink
+pub fn Level.pair_at(self, spot: Spot) -> Pair? {
+  @pairs.first_where(pair => pair.first == spot or pair.second == spot)
 }
+
+pub fn Level.ink_at(self, spot: Spot) -> Ink? { @pair_at(spot)?.ink }
 
 // The squares of a sheet, in reading order.
 pub fn all_spots(width: Side, height: Side) -> List<Spot> {

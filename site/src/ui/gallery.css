@@ -1,0 +1,47 @@
+.gallery { padding: 0 1.25rem 1.5rem; }
+
+.tiles {
+  --square: 17px;
+  display: grid;
+  grid-template-columns: repeat(auto-fill, minmax(9.25rem, 1fr));
+  gap: 1.1rem 0.9rem;
+  margin: 0;
+  padding: 0.25rem 0 0;
+  list-style: none;
+}
+
+.tile { position: relative; margin: 0; min-width: 0; }
+
+.mat {
+  display: grid;
+  place-items: center;
+  height: 136px;
+  margin-bottom: 0.45rem;
+  border-radius: var(--radius);
+  background: var(--mat);
+}
+
+.mat :global(.drawing) { box-shadow: 0 1px 4px #0004; }
+
+/* A level that has duplicates lies on top of another sheet. */
+.stacked :global(.drawing) { box-shadow: 0 1px 3px #0005, 4px 4px 0 #f5ecd9, 4px 5px 4px #0004; }
+
+.unsolved .mat {
+  background: repeating-linear-gradient(135deg, var(--mat) 0 6px, transparent 6px 9px);
+}
+
+.title { display: flex; align-items: baseline; justify-content: space-between; gap: 0.5rem; }
+.name { overflow: hidden; font-weight: 600; text-overflow: ellipsis; white-space: nowrap; }
+.difficulty, .facts { display: block; color: var(--muted-foreground); font-size: 0.78rem; }
+.unsolved .facts { font-style: italic; }
+
+.tags { display: flex; flex-wrap: wrap; gap: 0.2rem; margin-top: 0.25rem; }
+
+.tag {
+  padding: 0.05rem 0.35rem;
+  border-radius: 3px;
+  background: var(--blush);
+  color: var(--primary-text);
+  font-size: 0.7rem;
+  font-weight: 600;
+}
