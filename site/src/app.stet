@@ -1,16 +1,22 @@
+import icons { Icon }
+import widgets/dialog
 import ./solver { max_limit }
 import ./ui/catalog
 import ./ui/gallery { Gallery }
+import ./ui/level_editor { LevelEditor }
 import ./ui/wording { folds_text }
 
 view Page() {
   <div class="studio">
     <Masthead/>
     <main class="workspace"><Gallery/></main>
+    <dialog.ConfirmDialog/>
   </div>
 }
 
 view Masthead() {
+  var is_editing = false
+
   <header class="masthead">
     <img src="/icon.svg" alt="" width="34" height="34"/>
     <hgroup>
@@ -25,7 +31,11 @@ view Masthead() {
       </p>
     </hgroup>
     <LimitPicker/>
+    <button class="ghost" on.click={@is_editing = true}>
+      <Icon name={icons.file_plus}/>"Your levels"
+    </button>
   </header>
+  if @is_editing { <LevelEditor on.close={@is_editing = false}/> }
 }
 
 view LimitPicker() {

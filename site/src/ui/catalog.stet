@@ -1,14 +1,23 @@
 // The library that's on show, and the settings that it's built from.
+import json { Json }
 import storage
 import worker
+import ../level { Draft }
 import ../library { Library }
+import ../notation { read_drafts }
 import ../sample { sample_batch }
 import ../solver { Limit }
 
 const usual_limit: Limit = 4
 
+// The designer's own levels are kept as she wrote them, with their comments.
+pub data Sources { own_text: Text = "", includes_sample: Bool = true }
+Sources is Json
+
+live saved_sources = storage.slot("sources", Sources {})
 live saved_limit = storage.slot<Limit>("fold-limit", usual_limit)
 
+pub live sources = @saved_sources.value
 pub live limit = @saved_limit.value
 
 // While a new library is being solved, this is still the last one, with its own limit.
@@ -16,15 +25,25 @@ pub var library = Library([], usual_limit)
 pub var is_solving = true
 
 task solve {
-  restart on @limit
+  restart on @limit, @sources
 
   @is_solving = true
   fold_limit = @limit
-  solved = await worker.run(() => Library(sample_batch, fold_limit))
+  drafts = @sources.drafts()
+  solved = await worker.run(() => Library(drafts, fold_limit))
 
   // If the worker couldn't be loaded, the page does the work itself.
-  @library = solved else Library(sample_batch, fold_limit)
+  @library = solved else Library(drafts, fold_limit)
   @is_solving = false
 }
 
 pub fn set_limit(new_limit: Limit) { @saved_limit.set(new_limit) }
+
+pub fn set_sources(new_sources: Sources) { @saved_sources.set(new_sources) }
+
+// Her own levels come first, so that a duplicate in the sample is folded into hers.
+fn Sources.drafts(self) -> List<Draft> {
+  // Text is checked before it's saved. If it was damaged since, the editor shows where.
+  own = read_drafts(@own_text) catch _ { [] }
+  if @includes_sample { own + sample_batch } else { own }
+}

@@ -1,0 +1,35 @@
+// A library that's small enough to solve by hand, for the page tests.
+import json
+import test_tabs { BrowserTab, open_blank_tab, wait }
+import ./catalog { Sources }
+
+// - Half takes 1 fold, which is left 2 or right 2, and matches both pairs.
+// - Ends takes 2, in either order and from either side, so 4 of its 6 openings are good.
+// - Ends again is Ends turned right.
+// - Checkers has no solution, since whatever brings one pair together seals the other.
+const levels = """
+  Half
+  abba
+
+  Ends
+  aabb
+
+  Checkers
+  ab
+  ba
+
+  Ends again
+  a
+  a
+  b
+  b
+  """
+
+pub fn open_studio(text: Str = levels) -> BrowserTab {
+  tab = open_blank_tab()
+  tab.resize(1440, 900)
+  tab.store(:local, "sources", json.encode(Sources { own_text: text, includes_sample: false }))
+  tab.visit("/")
+  wait(100ms)
+  tab
+}

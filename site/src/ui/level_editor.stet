@@ -1,0 +1,103 @@
+// The dialog where a designer types, pastes or opens her own levels.
+import uploads
+import extra/code_view
+import widgets/dialog
+import ../level { Draft }
+import ../notation { Mistake, read_drafts }
+import ../picture { Picture }
+import ./catalog { Sources }
+import ./drawing { Drawing }
+
+const example = "Crane\naa..\n.b.b"
+const most_previews = 6
+
+type Reading = understood(List<Draft>) | mistaken(Mistake)
+
+fn reading_of(text: Str) -> Reading {
+  :understood(read_drafts(text) catch mistake { return :mistaken(mistake) })
+}
+
+pub view LevelEditor(on.close) {
+  var edited: Sources = catalog.sources
+  var unreadable_file: Text? = none
+  live reading = reading_of(@edited.own_text)
+
+  action open_files(files: List<File>) {
+    queue if running
+
+    @unreadable_file = none
+    for file in files {
+      if await Files.read_text(file) is some(text) {
+        @edited.own_text = "{@edited.own_text.trim()}\n\n{text}".trim()
+      } else {
+        @unreadable_file = Files.name(file)
+      }
+    }
+  }
+
+  action leave() {
+    skip if running
+
+    is_unchanged = @edited == catalog.sources
+    if is_unchanged
+        or await dialog.confirm(
+          "Discard your changes?",
+          accept: "Discard",
+          decline: "Keep editing",
+        ) {
+      await on.close()
+    }
+  }
+
+  fn save() {
+    catalog.set_sources(@edited)
+    on.close()
+  }
+
+  <dialog.AlertDialog class="editor" aria-label="Edit your levels" on.close={leave()}>
+    <h2>"Your levels"</h2>
+    <div class="format">
+      <p>
+        "Write a name, and then up to 6 rows of up to 6 squares. A dot is blank paper, and the "
+        "letters a to d are marks, which come in twos. Leave a blank line between levels."
+      </p>
+      <pre>{example}</pre>
+    </div>
+    <code_view.CodeField aria-label="Levels as text" value={edit @edited.own_text} autofocus/>
+    <Findings reading={@reading}/>
+    <uploads.DropZone on.files={open_files(value)}>
+      <uploads.FileButton accept=".txt,text/plain" on.files={open_files(value)}>
+        "Add from a file"
+      </uploads.FileButton>
+      <span class="muted">" or drop one here"</span>
+    </uploads.DropZone>
+    if @unreadable_file is some(name) {
+      <p class="danger" role="alert">"{name} isn't a text file."</p>
+    }
+    <label>
+      <input type="checkbox" checked={edit @edited.includes_sample}/>"Include the sample batch"
+    </label>
+    <footer>
+      <button on.click={leave()}>"Cancel"</button>
+      <button class="primary" disabled={@reading is :mistaken(_)} on.click={save()}>
+        "Save and solve"
+      </button>
+    </footer>
+  </dialog.AlertDialog>
+}
+
+view Findings(reading: Reading) {
+  <div class="findings" role="status">
+    match reading {
+      :mistaken(mistake) => <span class="danger">
+        "Line {mistake.line_number}: {mistake.reason}"
+      </span>
+      :understood(drafts) => {
+        <span>{drafts.size.with_noun("level", "levels")}</span>
+        for i, draft in drafts[max(0, drafts.size - most_previews)..] key i {
+          <Drawing picture={Picture.flat(draft.level)}/>
+        }
+      }
+    }
+  </div>
+}

@@ -1,0 +1,48 @@
+import test_tabs { css, wait }
+import ./fixture { open_studio }
+
+with test_tabs
+
+test "typed levels are solved, folded together and kept" {
+  tab = open_studio("")
+  tab.click("Your levels")
+  tab.type("Levels as text", "Boat\naa.\n\nBoat again\n.aa")
+  expect tab.texts(css(".findings")) == ["2 levels"]
+  tab.click("Save and solve")
+  tab.reload()
+  wait(1s)
+  expect tab.texts(css(".summary")) == ["1 distinct level, with 1 duplicate folded in"]
+  expect tab.texts(css(".tile .name")) == ["Boat"]
+}
+
+test "a mistake is pointed out, and can't be saved" {
+  tab = open_studio()
+  tab.click("Your levels")
+  tab.type("Levels as text", "Boat\naa.\nb")
+  expect tab.is_visible("Line 3: This row isn't as long as the first.")
+  expect tab.is_disabled("Save and solve")
+}
+
+test "leaving asks before it discards what was typed" {
+  tab = open_studio("")
+  tab.click("Your levels")
+  tab.type("Levels as text", "Boat\naa")
+  tab.click("Cancel")
+  tab.click("Keep editing")
+  expect tab.value("Levels as text") == "Boat\naa"
+  tab.click("Cancel")
+  tab.click("Discard")
+  tab.click("Your levels")
+  expect tab.value("Levels as text") == ""
+}
+
+test "a dropped file is added below what's there, and one that isn't text is refused" {
+  tab = open_studio("Boat\naa")
+  tab.click("Your levels")
+  tab.add_file("more.txt", "text/plain", "Kite\nb.b".bytes)
+  tab.add_file("photo.txt", "text/plain", [255, 216, 255])
+  tab.drop_files(css(".drop-zone"), ["photo.txt", "more.txt"])
+  wait(1s)
+  expect tab.value("Levels as text") == "Boat\naa\n\nKite\nb.b"
+  expect tab.is_visible("photo.txt isn't a text file.")
+}
