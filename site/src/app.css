@@ -14,4 +14,5 @@ h1 { margin: 0; font-size: 1.3rem; line-height: 1.2; }
 .summary { margin: 0; color: var(--muted-foreground); font-size: 0.8rem; }
 .limit { display: flex; align-items: center; gap: 0.5rem; font-size: 0.85rem; }
 
-.workspace { overflow: auto; }
+.workspace { display: grid; grid-template: minmax(0, 1fr) / 18.5rem minmax(0, 1fr); }
+.filters { overflow: auto; padding: 1rem 1.25rem; border-right: 1px solid var(--border); background: var(--panel); }

@@ -1,7 +1,9 @@
 import icons { Icon }
 import widgets/dialog
+import widgets/tooltips
 import ./solver { max_limit }
 import ./ui/catalog
+import ./ui/facet_panel { FacetPanel }
 import ./ui/gallery { Gallery }
 import ./ui/level_editor { LevelEditor }
 import ./ui/wording { folds_text }
@@ -9,8 +11,11 @@ import ./ui/wording { folds_text }
 view Page() {
   <div class="studio">
     <Masthead/>
-    <main class="workspace"><Gallery/></main>
+    <main class="workspace">
+      <aside class="filters" aria-label="Facets"><FacetPanel/></aside><Gallery/>
+    </main>
     <dialog.ConfirmDialog/>
+    <tooltips.Tooltips/>
   </div>
 }
 

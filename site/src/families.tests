@@ -26,7 +26,7 @@ expect grouped([]).is_empty()
 fn labels(level: Level) -> Text {
   profile = Profile.of(level, 4) else return "unsolved"
   needs = Trick.all.map(trick => profile.need(trick).name).join(" ")
-  "{profile.difficulty()} {profile.solutions.size} {profile.good_openings.size} {needs}"
+  "{profile.difficulty} {profile.solutions.size} {profile.good_openings.size} {needs}"
 }
 
 test "a family's labels are true of all its members" (seed: u32) {

@@ -15,6 +15,9 @@ pub type Profile {
   pub readonly level: Level,
   pub readonly solutions: List<List<Fold>>,
   pub readonly good_openings: List<Fold>,
+  pub readonly opening_count: Size,
+  // In hundredths: the folds that it takes, plus the share of opening folds that lead astray.
+  pub readonly difficulty: Size,
   required: List<Trick>,
   possible: List<Trick>,
 }
@@ -38,11 +41,13 @@ pub fn Profile.of(level: Level, limit: Limit) -> Profile? {
   solutions = shortest_solutions(level, limit)
   if solutions.is_empty() { return none }
 
-  good_openings = legal_folds(level.width, level.height)
-    .filter(fold => solutions.any(folds => folds.first() == fold))
+  openings = legal_folds(level.width, level.height)
+  good_openings = openings.filter(fold => solutions.any(folds => folds.first() == fold))
+  opening_count = openings.size
+  difficulty = 100 * solutions[0].size + 100 * (opening_count - good_openings.size) / opening_count
   required = Trick.all.filter(trick => solutions.all(folds => uses(level, folds, trick)))
   possible = Trick.all.filter(trick => solutions.any(folds => uses(level, folds, trick)))
-  Profile { level, solutions, good_openings, required, possible }
+  Profile { level, solutions, good_openings, opening_count, difficulty, required, possible }
 }
 
 pub fn Profile.need(self, trick: Trick) -> Need {
@@ -64,12 +69,8 @@ pub fn Profile.need(self, trick: Trick) -> Need {
   if @required.has(trick) { :required } else if @possible.has(trick) { :optional } else { :unused }
 }
 
-pub fn Profile.fold_count(self) -> Int { @solutions[0].size }
+pub fn Profile.fold_count(self) -> Int {
+  claim every folds in @solutions { folds.size == result }
 
-pub fn Profile.opening_count(self) -> Int { legal_folds(@level.width, @level.height).size }
-
-// In hundredths: the folds that it takes, plus the share of opening folds that lead astray.
-pub fn Profile.difficulty(self) -> Int {
-  astray = @opening_count() - @good_openings.size
-  100 * @fold_count() + 100 * astray / @opening_count()
+  @solutions[0].size
 }

@@ -19,6 +19,6 @@ test "an opening is counted once, however many solutions begin with it" {
   profile = solved("aabb")
   expect profile.solutions.size > profile.good_openings.size
   expect profile.good_openings == moves("left 1, right 1, left 3, right 3")
-  expect (profile.fold_count(), profile.opening_count()) == (2, 6)
-  expect profile.difficulty() == 233
+  expect (profile.fold_count(), profile.opening_count) == (2, 6)
+  expect profile.difficulty == 233
 }

@@ -6,6 +6,8 @@ import ./catalog { Sources }
 // - Half takes 1 fold, which is left 2 or right 2, and matches both pairs.
 // - Ends takes 2, in either order and from either side, so 4 of its 6 openings are good.
 // - Ends again is Ends turned right.
+// - Sleeve takes 3. Only top 1 opens it, which hides a b and passes up the a's.
+// - Blanket takes 3. Only bottom 2 of its 8 openings is good, and right 1 then covers the c's.
 // - Checkers has no solution, since whatever brings one pair together seals the other.
 const levels = """
   Half
@@ -14,9 +16,18 @@ const levels = """
   Ends
   aabb
 
+  Sleeve
+  aab
+  b..
+
   Checkers
   ab
   ba
+
+  Blanket
+  .ca
+  ac.
+  .bb
 
   Ends again
   a

@@ -1,4 +1,23 @@
-.gallery { padding: 0 1.25rem 1.5rem; }
+.gallery { overflow: auto; padding: 0 1.25rem 1.5rem; scroll-padding: 7rem 0 1rem; }
+
+.toolbar {
+  position: sticky;
+  top: 0;
+  z-index: 1;
+  display: flex;
+  flex-wrap: wrap;
+  align-items: center;
+  gap: 0.5rem;
+  margin: 0 -0.5rem;
+  padding: 0.75rem 0.5rem 0.6rem;
+  background: var(--background);
+}
+
+.tally { flex: 1; margin: 0; font-size: 1.15rem; white-space: nowrap; }
+.toolbar input, .toolbar select { width: 9.5rem; }
+.chosen { display: flex; flex-basis: 100%; flex-wrap: wrap; align-items: center; gap: 0.4rem; }
+.chosen .link { margin-left: 0.25rem; font-size: 0.85rem; }
+.stale { opacity: 0.5; }
 
 .tiles {
   --square: 17px;

@@ -1,17 +1,59 @@
 // The levels, as a grid of tiles.
+import icons { Icon }
+import ../facets { Order }
 import ../library { Entry }
 import ../picture { Picture }
 import ../tricks { Trick }
+import ./browsing
 import ./catalog
 import ./drawing { Drawing }
-import ./wording { difficulty_text, verdict }
+import ./wording { choice_text, difficulty_text, verdict }
 
 pub view Gallery() {
   <section class="gallery" aria-label="Levels">
-    <ul class="tiles">
-      for entry in catalog.library.entries key entry.level() { <Tile entry={entry}/> }
+    <Toolbar/>
+    <ul class="tiles" class.stale={catalog.is_solving}>
+      for entry in browsing.shown key entry.level() { <Tile entry={entry}/> }
     </ul>
+    if browsing.shown.is_empty() {
+      <p class="empty">
+        if catalog.is_solving {
+          "Trying every way to fold every level…"
+        } else if catalog.library.entries.is_empty() {
+          "The library is empty. Add some levels under “Your levels”."
+        } else {
+          "No level fits all of that. Try taking a filter away."
+        }
+      </p>
+    }
   </section>
+}
+
+view Toolbar() {
+  <div class="toolbar">
+    <h2 class="tally" aria-live="polite">{browsing.shown.size.with_noun("level", "levels")}</h2>
+    <input
+      type="search"
+      aria-label="Find by name"
+      placeholder="Find by name"
+      value={browsing.search}
+      on.input={browsing.set_search(value)}
+    />
+    <select aria-label="Order" value={browsing.order} on.change={browsing.set_order(value)}>
+      for order in Order.all { <option value={order.name}>{order.label}</option> }
+    </select>
+    if browsing.is_narrowed {
+      <div class="chosen">
+        for choice in browsing.filter.chosen key choice {
+          text = choice_text(choice, catalog.library.limit)
+          <button class="small" aria-label="Remove {text}" on.click={browsing.toggle(choice)}>
+            {text}<Icon name={icons.x}/>
+          </button>
+        }
+        <button class="link" on.click={browsing.clear()}>"Clear all"</button>
+      </div>
+    }
+  </div>
 }
 
 view Tile(entry: Entry) {
@@ -22,7 +64,7 @@ view Tile(entry: Entry) {
     <span class="title">
       <b class="name">{entry.name()}</b>
       if entry.profile is some(profile) {
-        <span class="difficulty">{difficulty_text(profile.difficulty())}</span>
+        <span class="difficulty">{difficulty_text(profile.difficulty)}</span>
       }
     </span>
     <span class="facts">

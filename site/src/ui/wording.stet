@@ -1,4 +1,5 @@
 // Phrases that several parts of the page share.
+import ../facets { Choice, many_openings }
 import ../library { Entry }
 
 pub fn folds_text(count: Int) -> Text { count.with_noun("fold", "folds") }
@@ -8,6 +9,17 @@ pub fn difficulty_text(hundredths: Int) -> Text {
 }
 
 pub fn verdict(entry: Entry) -> Text {
-  profile = entry.profile else return "Unsolved within {folds_text(entry.limit)}"
+  profile = entry.profile else return choice_text(:unsolved, entry.limit)
   folds_text(profile.fold_count())
+}
+
+pub fn choice_text(choice: Choice, limit: Int) -> Text {
+  match choice {
+    :folds(count) => folds_text(count)
+    :unsolved => "Unsolved within {folds_text(limit)}"
+    :openings(count) if count == many_openings => "{count} or more good openings"
+    :openings(count) => count.with_noun("good opening", "good openings")
+    :pairs(count) => count.with_noun("pair", "pairs")
+    :need(trick, need) => "{trick.label} {need.name}"
+  }
 }

@@ -1,0 +1,50 @@
+.facets { display: grid; gap: 1.1rem; }
+
+h2 { margin: 0; font-size: 1rem; }
+.hint { margin: 0; color: var(--muted-foreground); font: 0.75rem/1.4 var(--font-sans); }
+
+.matrix {
+  display: grid;
+  grid-template-columns: 1.3fr 1fr 1fr 1fr;
+  align-items: center;
+  gap: 4px;
+  margin-top: 0.5rem;
+  font-size: 0.85rem;
+}
+
+.heading { color: var(--muted-foreground); font-size: 0.7rem; text-align: center; }
+
+.trick {
+  justify-self: start;
+  text-decoration: underline dotted var(--muted-foreground);
+  text-underline-offset: 3px;
+  cursor: help;
+}
+
+.cell, .column { border-radius: 5px; text-align: center; cursor: pointer; }
+.cell { display: block; padding: 0.3rem 0; background: var(--background); box-shadow: inset 0 0 0 1px var(--border); }
+.cell.required { background: var(--blush); box-shadow: none; color: var(--primary-text); font-weight: 600; }
+.cell:hover:enabled { box-shadow: inset 0 0 0 1px var(--primary); }
+.cell[aria-pressed="true"] { background: var(--primary); color: var(--primary-foreground); }
+.cell:disabled, .column:disabled { opacity: 0.4; cursor: default; }
+
+.histogram { display: flex; gap: 2px; margin-top: 0.2rem; }
+
+.column {
+  display: flex;
+  flex: 1;
+  flex-direction: column;
+  align-items: stretch;
+  justify-content: end;
+  gap: 0;
+  min-width: min-content;
+  height: 80px;
+  padding: 0 3px;
+  font-size: 0.78rem;
+}
+
+.column .count { color: var(--muted-foreground); font-size: 0.7rem; }
+.bar { border-radius: 3px 3px 0 0; background: light-dark(#7c8fb1, #5b7099); transition: height 0.2s; }
+.tick { border-top: 1px solid var(--input); font-weight: 600; }
+.column:hover:enabled, .column[aria-pressed="true"] { background: var(--blush); }
+.column[aria-pressed="true"] .bar { background: var(--primary); }

@@ -1,0 +1,88 @@
+// The facets, each with a count of the levels that it would show.
+import ../facets { Choice, many_openings }
+import ../level { max_pairs }
+import ../profile { Need }
+import ../tricks { Trick }
+import ./browsing
+import ./catalog
+import ./wording { choice_text }
+
+pub view FacetPanel() {
+  lengths = List.filled_by(catalog.library.limit, i => Choice.folds(i + 1))
+
+  <div class="facets">
+    <TrickFacets/>
+    <Histogram title="Shortest solution" hint="in folds" choices={lengths + [Choice.unsolved]}/>
+    <Histogram
+      title="Good openings"
+      hint="start a shortest solution"
+      choices={List.filled_by(many_openings, i => Choice.openings(i + 1))}
+    />
+    <Histogram
+      title="Pairs of marks"
+      choices={List.filled_by(max_pairs, i => Choice.pairs(i + 1))}
+    />
+  </div>
+}
+
+view TrickFacets() {
+  <section>
+    <h2>"Trick to teach"</h2>
+    <p class="hint">"A trick is required only if every shortest solution uses it."</p>
+    <div class="matrix">
+      <span></span>
+      for need in Need.all { <span class="heading">{need.label}</span> }
+      for trick in Trick.all {
+        <span class="trick" tabindex="0" data-tip={trick.meaning}>{trick.label}</span>
+        for need in Need.all {
+          choice = Choice.need(trick, need)
+          count = browsing.filter.count(browsing.named, choice)
+          <Toggle class="cell {need.name}" choice={choice} count={count}/>
+        }
+      }
+    </div>
+  </section>
+}
+
+view Histogram(title: Str, choices: List<Choice>, hint: Str = "") {
+  counts = choices.map(choice => browsing.filter.count(browsing.named, choice))
+  tallest = max(1, counts.max() else 0)
+
+  <section>
+    <h2>{title} <small class="hint">" {hint}"</small></h2>
+    <div class="histogram">
+      for i, choice in choices key choice {
+        <Toggle class="column" choice={choice} count={counts[i]}>
+          <span class="bar" style.height="{(36 * counts[i]).ceil_div(tallest)}px"></span>
+          <span class="tick">{tick(choice)}</span>
+        </Toggle>
+      }
+    </div>
+  </section>
+}
+
+view Toggle(choice: Choice, count: Int, children: view(), ...button) {
+  is_chosen = browsing.filter.chosen.has(choice)
+
+  <button
+    class="plain"
+    aria-label={choice_text(choice, catalog.library.limit)}
+    aria-description={count.with_noun("level", "levels")}
+    aria-pressed={is_chosen}
+    disabled={count == 0 and not is_chosen}
+    on.click={browsing.toggle(choice)}
+    ...
+  >
+    <span class="count">"{count}"</span>
+    children()
+  </button>
+}
+
+fn tick(choice: Choice) -> Text {
+  match choice {
+    :openings(count) if count == many_openings => "{count}+"
+    :folds(count) | :openings(count) | :pairs(count) => "{count}"
+    :unsolved => "Unsolved"
+    :need(_, need) => need.label
+  }
+}

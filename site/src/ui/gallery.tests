@@ -1,0 +1,81 @@
+import test_tabs { BrowserTab, css, wait }
+import ./fixture { open_studio }
+
+with test_tabs
+
+fn names(tab: BrowserTab) -> List<Text> { tab.texts(css(".tile .name")) }
+
+test "each tile has its level's figures, and only the tricks that it requires" {
+  tab = open_studio()
+  expect names(tab) == ["Half", "Ends", "Sleeve", "Checkers", "Blanket"]
+  expect tab.texts(css(".tile .facts")) == [
+    "1 fold · 2 openings",
+    "2 folds · 4 openings",
+    "3 folds · 1 opening",
+    "Unsolved within 4 folds",
+    "3 folds · 1 opening",
+  ]
+  expect tab.texts(css(".tile .difficulty")) == ["1.66", "2.33", "3.83", "3.87"]
+  expect tab.texts(css(".tile .tag"))
+    == ["Double", "Tuck", "Hold back", "Cover-up", "Tuck", "Overhang"]
+}
+
+test "choices in one facet add up, and those in different facets narrow" {
+  tab = open_studio()
+  tab.click("1 fold")
+  tab.click("3 folds")
+  expect names(tab) == ["Half", "Sleeve", "Blanket"]
+  tab.click("Cover-up required")
+  expect names(tab) == ["Blanket"] and tab.texts(css(".tally")) == ["1 level"]
+  tab.click("Remove Cover-up required")
+  tab.click("1 good opening")
+  expect names(tab) == ["Sleeve", "Blanket"]
+  tab.click("Clear all")
+  expect names(tab).size == 5
+}
+
+test "a facet's counts follow the other facets, and not its own" {
+  tab = open_studio()
+  expect tab.texts(css(".column .count")).join("") == "11201" + "210100" + "0410"
+  expect tab.texts(css(".cell.required")).join("") == "121110"
+  tab.click("3 folds")
+  expect tab.texts(css(".column .count")).join("") == "11201" + "200000" + "0110"
+  expect tab.is_disabled("Double required")
+}
+
+test "an unsolved level is under no trick, not even as unused" {
+  tab = open_studio()
+  tab.click("Double unused")
+  expect names(tab) == ["Ends", "Sleeve", "Blanket"]
+}
+
+test "lowering the limit relabels the levels that are past it" {
+  tab = open_studio()
+  tab.click("3 folds")
+  tab.click("Limit of 2 folds")
+  wait(1s)
+  expect tab.is_visible("No level fits all of that. Try taking a filter away.")
+  tab.click("Remove 3 folds")
+  tab.click("Unsolved within 2 folds")
+  expect names(tab) == ["Sleeve", "Checkers", "Blanket"]
+  expect tab.count(css(".facts", text: "Unsolved within 2 folds")) == 3
+  expect tab.count(css(".tile .tag")) == 0
+}
+
+test "unsolved levels sort last both ways" {
+  tab = open_studio()
+  tab.type("Order", "Easiest first")
+  expect names(tab) == ["Half", "Ends", "Sleeve", "Blanket", "Checkers"]
+  tab.type("Order", "Hardest first")
+  expect names(tab) == ["Blanket", "Sleeve", "Ends", "Half", "Checkers"]
+}
+
+test "searching for a duplicate finds its original" {
+  tab = open_studio()
+  tab.type("Find by name", " AGAIN ")
+  expect names(tab) == ["Ends"]
+}
+
+test "an empty library says what to do" {
+  expect open_studio("").is_visible("The library is empty. Add some levels under “Your levels”.")
+}
