@@ -13,3 +13,15 @@
   --indigo: #223454;
   --paper: #fffcf4;
 }
+
+/* The name of a trick. It's vermilion only where the trick is required. */
+.tag {
+  padding: 0.05rem 0.35rem;
+  border-radius: 3px;
+  background: var(--blush);
+  color: var(--primary-text);
+  font-size: 0.7rem;
+  font-weight: 600;
+}
+
+.tag.avoidable { background: none; box-shadow: inset 0 0 0 1px var(--border); color: var(--muted-foreground); font-weight: 400; }

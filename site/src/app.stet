@@ -5,6 +5,7 @@ import ./solver { max_limit }
 import ./ui/catalog
 import ./ui/facet_panel { FacetPanel }
 import ./ui/gallery { Gallery }
+import ./ui/inspector { Inspector }
 import ./ui/level_editor { LevelEditor }
 import ./ui/wording { folds_text }
 
@@ -12,7 +13,9 @@ view Page() {
   <div class="studio">
     <Masthead/>
     <main class="workspace">
-      <aside class="filters" aria-label="Facets"><FacetPanel/></aside><Gallery/>
+      <aside class="filters" aria-label="Facets"><FacetPanel/></aside>
+      <Gallery/>
+      <aside class="details" aria-label="Selected level"><Inspector/></aside>
     </main>
     <dialog.ConfirmDialog/>
     <tooltips.Tooltips/>

@@ -9,11 +9,11 @@ pub type Coordinate = Int where 0 <= it < max_side
 pub data Spot { x: Coordinate, y: Coordinate }
 
 // Each ink has a shape of its own, which looks the same when it's turned or mirrored.
-pub table Ink | letter: Char {
-  ring        | 'a'
-  diamond     | 'b'
-  clover      | 'c'
-  cross       | 'd'
+pub table Ink | letter: Char | plural: Str {
+  ring        | 'a'          | "rings"
+  diamond     | 'b'          | "diamonds"
+  clover      | 'c'          | "clovers"
+  cross       | 'd'          | "crosses"
 }
 
 pub const max_pairs = 4

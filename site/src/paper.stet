@@ -1,7 +1,7 @@
 // The folded sheet with every one of its layers, which is what the page draws. It shares no
 // geometry with Packet, so that the tests can hold each to the other.
 import ./fold { Fold }
-import ./level { Pair, Side, Spot, all_spots }
+import ./level { Level, Pair, Side, Spot, all_spots }
 
 // One square of paper. Its home is where it lay on the flat sheet.
 pub data Leaf { home: Spot, is_face_down: Bool = false }
@@ -17,6 +17,12 @@ pub fn Paper.flat(width: Side, height: Side) -> Paper {
   var stacks = Map<Spot, List<Leaf>>()
   for home in all_spots(width, height) { stacks[home] = [Leaf { home }] }
   Paper { width, height, stacks }
+}
+
+pub fn Paper.folded(level: Level, folds: [Fold]) -> Paper {
+  var paper = Paper.flat(level.width, level.height)
+  for fold in folds { paper = paper.after(fold) }
+  paper
 }
 
 pub fn Paper.stack(self, spot: Spot) -> [Leaf] { @stacks.get(spot) else panic("off the paper") }

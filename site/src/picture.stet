@@ -1,4 +1,5 @@
 // What a folded sheet looks like from above.
+import ./fold { Fold }
 import ./level { Ink, Level, Side, Spot, all_spots }
 import ./paper { Paper }
 
@@ -14,13 +15,11 @@ pub data Picture {
   left_edges: List<Spot>,
   top_edges: List<Spot>,
   blots: List<Blot>,
+  met: List<Ink>,
 }
 
-pub fn Picture.flat(level: Level) -> Picture {
-  Picture(level, Paper.flat(level.width, level.height))
-}
-
-pub fn Picture.new(level: Level, paper: Paper) -> Picture {
+pub fn Picture.new(level: Level, folds: [Fold] = []) -> Picture {
+  paper = Paper.folded(level, folds)
   spots = all_spots(paper.width, paper.height)
   Picture {
     width: paper.width,
@@ -33,6 +32,7 @@ pub fn Picture.new(level: Level, paper: Paper) -> Picture {
       spot => spot.y > 0 and is_edge(paper, spot, Spot { ..spot, y: spot.y - 1 })
     ),
     blots: spots.filter_map(spot => uppermost_blot(level, paper, spot)),
+    met: level.pairs.filter(pair => paper.joins(pair)).map(pair => pair.ink),
   }
 }
 

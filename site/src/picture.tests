@@ -2,7 +2,7 @@ import ./helpers { moves, sheet }
 
 test "a flap shows its back, its edge, a match, and a faint mark beneath it" {
   level = sheet("aa./.bb")
-  picture = Picture(level, Paper.flat(3, 2).after(moves("left 1")[0]))
+  picture = Picture(level, moves("left 1"))
   expect (picture.width, picture.height) == (2, 2)
   expect picture.backs == [Spot { x: 0, y: 0 }, Spot { x: 0, y: 1 }]
   expect picture.left_edges == [Spot { x: 1, y: 0 }, Spot { x: 1, y: 1 }]

@@ -1,6 +1,6 @@
 // The ideas that a solution can use, and that a level can teach.
 import ./fold { Fold, legal_folds }
-import ./level { Level }
+import ./level { Ink, Level, Spot }
 import ./packet { Packet }
 
 pub table Trick | label: Str  | meaning: Str {
@@ -33,6 +33,21 @@ pub fn uses(level: Level, folds: [Fold], trick: Trick) -> Bool {
   claim never panics
 
   steps(level, folds).any(step => step.shows(trick))
+}
+
+pub data Match { key ink: Ink, spot: Spot }
+
+// The pairs that meet in this step, and where they then are.
+pub fn Step.matches(self, level: Level) -> List<Match> {
+  var found = List<Match>()
+  for i, pair in level.pairs {
+    now = @after.couples[i]
+    if now.has_met and not @before.couples[i].has_met {
+      found.push(Match { ink: pair.ink, spot: now.first.spot })
+    }
+  }
+
+  found
 }
 
 pub fn Step.shows(self, trick: Trick) -> Bool {

@@ -1,16 +1,23 @@
 // Which of the library's levels the designer is looking at.
 import unicode
 import ../facets { Choice, Filter, Order, is_named }
+import ../level { Draft }
 import ./catalog
 
 pub var filter = Filter {}
 pub var search = ""
 pub var order = Order.delivered
+var picked: Draft? = none
 
 pub live named = catalog.library.entries.filter(entry => is_named(entry, unicode.trim(@search)))
 pub live shown = @order.arrange(@named.filter(entry => @filter.admits(entry)))
 pub live is_narrowed = not @filter.chosen.is_empty() or not @search.is_empty()
 
+// The inspector shows the level that was picked, for as long as that's listed, or else the first.
+pub live selected =
+  @shown.first_where(entry => entry.family.original == @picked) else @shown.first()
+
+pub fn pick(draft: Draft) { @picked = draft }
 pub fn toggle(choice: Choice) { @filter.toggle(choice) }
 pub fn set_search(text: Str) { @search = text }
 pub fn set_order(new_order: Order) { @order = new_order }

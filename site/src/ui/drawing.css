@@ -1,4 +1,5 @@
 .drawing { display: block; width: calc(var(--columns) * var(--square)); max-width: none; height: auto; }
+.emblem { display: block; width: 100%; }
 
 .front { fill: var(--paper); }
 .back { fill: #f2d5a6; }

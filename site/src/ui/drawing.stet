@@ -16,6 +16,7 @@ pub view Drawing(picture: Picture) {
     aria-hidden="true"
     viewBox="0 0 {10 * picture.width} {10 * picture.height}"
     style.--columns={picture.width}
+    style.--rows={picture.height}
   >
     <rect class="front" width="100%" height="100%"/>
     <path class="back" d={from_each(picture.backs, "h10v10h-10z")}/>
@@ -30,13 +31,25 @@ pub view Drawing(picture: Picture) {
         class.faint={blot.is_hidden}
         transform="translate({10 * blot.spot.x} {10 * blot.spot.y})"
       >
-        if blot.has_met {
-          <rect class="seal" x="0.7" y="0.7" width="8.6" height="8.6" rx="1.6"/>
-        }
-        <path d={outline(blot.ink)}/>
+        <Glyph ink={blot.ink} has_met={blot.has_met}/>
       </g>
     }
   </svg>
+}
+
+// One mark by itself, with no paper.
+pub view Emblem(ink: Ink, has_met: Bool) {
+  <svg class="emblem {ink.name}" aria-hidden="true" viewBox="0 0 10 10">
+    <Glyph ink={ink} has_met={has_met}/>
+  </svg>
+}
+
+// A mark that has met its match is drawn in reverse, like a seal.
+view Glyph(ink: Ink, has_met: Bool) {
+  if has_met {
+    <rect class="seal" x="0.7" y="0.7" width="8.6" height="8.6" rx="1.6"/>
+  }
+  <path d={outline(ink)}/>
 }
 
 // Draws the same strokes from the top left corner of each square.

@@ -1,6 +1,6 @@
 // A library that's small enough to solve by hand, for the page tests.
 import json
-import test_tabs { BrowserTab, open_blank_tab, wait }
+import test_tabs { BrowserTab, css, open_blank_tab, wait }
 import ./catalog { Sources }
 
 // - Half takes 1 fold, which is left 2 or right 2, and matches both pairs.
@@ -43,4 +43,15 @@ pub fn open_studio(text: Str = levels) -> BrowserTab {
   tab.visit("/")
   wait(100ms)
   tab
+}
+
+// The marks of the drawing inside an element, each as its classes and its place.
+pub fn marks(tab: BrowserTab, within: Str) -> List<Text> {
+  List.filled_by(tab.count(css("{within} .blot")), i => {
+    blot = css("{within} .blot:nth-of-type({i + 1})")
+    classes = tab.attribute(blot, "class") else panic("no class")
+    place = tab.attribute(blot, "transform") else panic("no transform")
+    has_met = tab.count(css("{within} .blot:nth-of-type({i + 1}) .seal")) == 1
+    "{if has_met { "met " } else { "" }}{classes.replace("blot ", "")}{place.replace("translate", " ")}"
+  })
 }

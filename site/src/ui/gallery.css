@@ -51,16 +51,14 @@
 
 .title { display: flex; align-items: baseline; justify-content: space-between; gap: 0.5rem; }
 .name { overflow: hidden; font-weight: 600; text-overflow: ellipsis; white-space: nowrap; }
+
+/* The name is the tile's button, and it's stretched over the whole tile. */
+.name { position: static; display: block; width: auto; background: none; }
+.name::after { position: absolute; inset: 0; content: ""; cursor: pointer; }
+.tile:hover .mat { background: color-mix(in srgb, var(--mat), var(--indigo) 18%); }
+.tile.selected .mat { background: var(--indigo); box-shadow: 0 0 0 2px var(--background), 0 0 0 4px var(--primary); }
+
 .difficulty, .facts { display: block; color: var(--muted-foreground); font-size: 0.78rem; }
 .unsolved .facts { font-style: italic; }
 
 .tags { display: flex; flex-wrap: wrap; gap: 0.2rem; margin-top: 0.25rem; }
-
-.tag {
-  padding: 0.05rem 0.35rem;
-  border-radius: 3px;
-  background: var(--blush);
-  color: var(--primary-text);
-  font-size: 0.7rem;
-  font-weight: 600;
-}

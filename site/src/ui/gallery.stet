@@ -10,10 +10,14 @@ import ./drawing { Drawing }
 import ./wording { choice_text, difficulty_text, verdict }
 
 pub view Gallery() {
+  live selected_level = browsing.selected?.family.original.level
+
   <section class="gallery" aria-label="Levels">
     <Toolbar/>
     <ul class="tiles" class.stale={catalog.is_solving}>
-      for entry in browsing.shown key entry.level() { <Tile entry={entry}/> }
+      for entry in browsing.shown key entry.level() {
+        <Tile entry={entry} is_selected={entry.level() == @selected_level}/>
+      }
     </ul>
     if browsing.shown.is_empty() {
       <p class="empty">
@@ -56,13 +60,19 @@ view Toolbar() {
   </div>
 }
 
-view Tile(entry: Entry) {
-  <li class="tile" class.unsolved={entry.profile is none}>
+view Tile(entry: Entry, is_selected: Bool) {
+  <li class="tile" class.selected={is_selected} class.unsolved={entry.profile is none}>
     <span class="mat" class.stacked={not entry.family.twins.is_empty()}>
-      <Drawing picture={Picture.flat(entry.level())}/>
+      <Drawing picture={Picture(entry.level())}/>
     </span>
     <span class="title">
-      <b class="name">{entry.name()}</b>
+      <button
+        class="plain name"
+        aria-current={is_selected}
+        on.click={browsing.pick(entry.family.original)}
+      >
+        {entry.name()}
+      </button>
       if entry.profile is some(profile) {
         <span class="difficulty">{difficulty_text(profile.difficulty)}</span>
       }

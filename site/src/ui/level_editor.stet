@@ -95,7 +95,7 @@ view Findings(reading: Reading) {
       :understood(drafts) => {
         <span>{drafts.size.with_noun("level", "levels")}</span>
         for i, draft in drafts[max(0, drafts.size - most_previews)..] key i {
-          <Drawing picture={Picture.flat(draft.level)}/>
+          <Drawing picture={Picture(draft.level)}/>
         }
       }
     }

@@ -1,6 +1,8 @@
 // Phrases that several parts of the page share.
 import ../facets { Choice, many_openings }
+import ../fold { Fold }
 import ../library { Entry }
+import ../tricks { Match }
 
 pub fn folds_text(count: Int) -> Text { count.with_noun("fold", "folds") }
 
@@ -22,4 +24,16 @@ pub fn choice_text(choice: Choice, limit: Int) -> Text {
     :pairs(count) => count.with_noun("pair", "pairs")
     :need(trick, need) => "{trick.label} {need.name}"
   }
+}
+
+pub fn fold_text(fold: Fold) -> Text {
+  unit = if fold.edge.is_sideways { "column" } else { "row" }
+  flap = if fold.depth == 1 { "{unit}" } else { "{fold.depth} {unit}s" }
+  "Fold the {fold.edge.name} {flap} over"
+}
+
+pub fn matches_text(matches: [Match]) -> Text {
+  var names = matches.map(found => found.ink.plural)
+  last = names.pop() else return "Nothing meets"
+  if names.is_empty() { "The {last} meet" } else { "The {names.join(", ")} and {last} meet" }
 }

@@ -1,0 +1,64 @@
+// Everything about the selected level.
+import icons { Icon }
+import ../library { Entry }
+import ../profile { Profile }
+import ./browsing
+import ./preview { Preview }
+import ./stage { Stage }
+import ./wording { difficulty_text, folds_text, verdict }
+
+pub view Inspector() {
+  if browsing.selected is some(entry) {
+    <Heading entry={entry}/>
+    if entry.profile is some(profile) {
+      <Solutions key={profile.level} profile={profile}/>
+    } else {
+      <Unsolved entry={entry}/>
+    }
+  } else {
+    <p class="empty">"Pick a level to see how it's solved."</p>
+  }
+}
+
+view Heading(entry: Entry) {
+  <header class="heading">
+    <hgroup>
+      <h2>{entry.name()}</h2>
+      <p class="verdict">
+        {verdict(entry)}
+        if entry.profile is some(profile) { " · difficulty {difficulty_text(profile.difficulty)}" }
+      </p>
+    </hgroup>
+  </header>
+}
+
+view Unsolved(entry: Entry) {
+  <Stage level={entry.level()} folds={[]} is_animated={false} next={none}/>
+  <p class="note">
+    "There's no way to match every pair in {folds_text(entry.limit)} or fewer, so there's nothing "
+    "to preview. It may need more folds, or have no solution at all."
+  </p>
+}
+
+view Solutions(profile: Profile) {
+  var index: Size = 0
+  live count = profile.solutions.size
+
+  <Preview profile={profile} solution={profile.solutions[@index]}>
+    <span class="pager">"Solution {@index + 1} of {@count}"</span>
+    <button
+      class="icon ghost small"
+      aria-label="Previous solution"
+      on.click={@index = (@index + @count - 1) % @count}
+    >
+      <Icon name={icons.chevron_left}/>
+    </button>
+    <button
+      class="icon ghost small"
+      aria-label="Next solution"
+      on.click={@index = (@index + 1) % @count}
+    >
+      <Icon name={icons.chevron_right}/>
+    </button>
+  </Preview>
+}

@@ -1,0 +1,67 @@
+import test_tabs { css, wait }
+import ./fixture { marks, open_studio }
+
+with test_tabs
+
+test "a solution is listed, and the stage draws each of its folds" {
+  tab = open_studio()
+  tab.click("Sleeve")
+  expect tab.texts(css(".move"))
+    == ["Fold the top row over", "Fold the left column over", "Fold the left column over"]
+  expect tab.texts(css(".outcome")) == ["Nothing meets", "The rings meet", "The diamonds meet"]
+  expect tab.texts(css(".step .tag")) == ["Tuck", "Hold back", "Roll"]
+  expect tab.texts(css(".step .avoidable")) == ["Roll"]
+
+  expect marks(tab, ".landed") == ["ring (0 0)", "ring (10 0)", "diamond (20 0)", "diamond (0 10)"]
+  expect tab.count(css(".guide.top")) == 1 and tab.is_disabled("Step back")
+  tab.click("Step forward")
+  expect marks(tab, ".landed") == ["ring (0 0)", "ring (10 0)", "diamond (20 0)"]
+  tab.click("Step forward")
+  expect tab.is_visible("1 of 2 met")
+  tab.click("Step forward")
+  expect tab.is_visible("2 of 2 met") and tab.count(css(".stamp .diamond")) == 1
+
+  // From the table up, the last stack is a blank, the diamonds, the rings and a blank.
+  expect marks(tab, ".landed") == ["met ring faint (0 0)"] and tab.is_disabled("Step forward")
+  tab.click("Step back")
+  expect marks(tab, ".landed") == ["diamond (0 0)", "diamond (10 0)"]
+}
+
+test "a solution plays, pauses and replays" {
+  tab = open_studio()
+  tab.click("Sleeve")
+  tab.click("Play")
+  wait(2s)
+  tab.click("Pause")
+  wait(10s)
+  expect tab.texts(css(".step[aria-current] .outcome")) == ["The rings meet"]
+  tab.click("Play")
+  wait(10s)
+  tab.click("Replay")
+  expect marks(tab, ".landed").size == 4
+  wait(10s)
+  expect marks(tab, ".landed") == ["met ring faint (0 0)"]
+}
+
+test "changing the solution or the level in mid play starts from the flat sheet" {
+  tab = open_studio()
+  tab.click("Ends")
+  tab.click("Play")
+  tab.click("Previous solution")
+  wait(10s)
+  expect tab.is_visible("Solution 8 of 8") and tab.is_disabled("Step back")
+  tab.click("Play")
+  tab.click("Half")
+  wait(10s)
+  expect tab.is_visible("Solution 1 of 2") and tab.is_disabled("Step back")
+}
+
+test "a level that falls past the limit loses its preview" {
+  tab = open_studio()
+  tab.click("Sleeve")
+  tab.click("Play")
+  tab.click("Limit of 2 folds")
+  wait(10s)
+  expect tab.texts(css(".verdict")) == ["Unsolved within 2 folds"]
+  expect not tab.is_visible("Play") and tab.count(css(".step")) == 0
+}
