@@ -3,6 +3,7 @@ import icons { Icon }
 import ../library { Entry }
 import ../profile { Profile }
 import ./browsing
+import ./evidence { Evidence, Twins }
 import ./preview { Preview }
 import ./stage { Stage }
 import ./wording { difficulty_text, folds_text, verdict }
@@ -15,6 +16,7 @@ pub view Inspector() {
     } else {
       <Unsolved entry={entry}/>
     }
+    if not entry.family.twins.is_empty() { <Twins twins={entry.family.twins}/> }
   } else {
     <p class="empty">"Pick a level to see how it's solved."</p>
   }
@@ -44,6 +46,11 @@ view Solutions(profile: Profile) {
   var index: Size = 0
   live count = profile.solutions.size
 
+  fn show(position: Size) {
+    @index = position
+    Window.scroll_into_view("stage")
+  }
+
   <Preview profile={profile} solution={profile.solutions[@index]}>
     <span class="pager">"Solution {@index + 1} of {@count}"</span>
     <button
@@ -61,4 +68,5 @@ view Solutions(profile: Profile) {
       <Icon name={icons.chevron_right}/>
     </button>
   </Preview>
+  <Evidence profile={profile} on.show={show(value)}/>
 }
