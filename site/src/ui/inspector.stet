@@ -1,21 +1,41 @@
 // Everything about the selected level.
 import icons { Icon }
+import widgets/tabs
 import ../library { Entry }
 import ../profile { Profile }
 import ./browsing
 import ./evidence { Evidence, Twins }
+import ./playtest { Playtest }
 import ./preview { Preview }
 import ./stage { Stage }
 import ./wording { difficulty_text, folds_text, verdict }
 
+table Mode | label: Str {
+  watching | "Solutions"
+  playing  | "Fold it yourself"
+}
+
+var mode = Mode.watching
+
 pub view Inspector() {
   if browsing.selected is some(entry) {
     <Heading entry={entry}/>
-    if entry.profile is some(profile) {
-      <Solutions key={profile.level} profile={profile}/>
-    } else {
-      <Unsolved entry={entry}/>
-    }
+    <tabs.Tabs
+      id="mode"
+      aria-label="Mode"
+      items={Mode.all}
+      selected={@mode}
+      on.select={@mode = value}
+    >
+      view label(tab) { {tab.label} }
+    </tabs.Tabs>
+    <tabs.Panel id="mode" class="bench">
+      match (@mode, entry.profile) {
+        (:playing, _) => <Playtest key={entry.level()} entry={entry}/>
+        (:watching, some(profile)) => <Solutions key={profile.level} profile={profile}/>
+        (:watching, none) => <Unsolved entry={entry}/>
+      }
+    </tabs.Panel>
     if not entry.family.twins.is_empty() { <Twins twins={entry.family.twins}/> }
   } else {
     <p class="empty">"Pick a level to see how it's solved."</p>

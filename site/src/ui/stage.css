@@ -65,7 +65,7 @@
 
 @keyframes turn { to { transform: var(--over); } }
 @keyframes shade { 50% { filter: brightness(0.78); } }
-@keyframes appear { from { opacity: 0; } }
+@keyframes appear { from { opacity: 0; visibility: hidden; } }
 
 @keyframes slide {
   to { translate: calc(var(--slide-x) * var(--square)) calc(var(--slide-y) * var(--square)); }

@@ -11,7 +11,7 @@ import ./drawing { Drawing, Emblem }
 pub view Stage(level: Level, folds: List<Fold>, is_animated: Bool, next: Fold?, children: view()) {
   live picture = Picture(level, folds)
 
-  <div id="stage" class="stage" class.animated={is_animated}>
+  <div id="stage" tabindex="-1" class="stage" class.animated={is_animated}>
     if is_animated and folds.last() is some(last) {
       <Folding
         key={folds}

@@ -1,0 +1,50 @@
+import test_tabs { BrowserTab, css }
+import ./fixture { marks, open_studio }
+
+with test_tabs
+
+fn playing(name: Str) -> BrowserTab {
+  tab = open_studio()
+  tab.click(name)
+  tab.click("Fold it yourself")
+  tab
+}
+
+test "a level is folded by hand, with only its legal folds on offer" {
+  tab = playing("Ends")
+  expect tab.count(css(".handle")) == 6
+  tab.hover("Fold the left column over")
+  expect tab.count(css(".guide.left")) == 1
+  tab.click("Fold the left column over")
+  expect tab.is_visible("On course, with 1 fold to go.") and tab.count(css(".handle")) == 4
+  expect marks(tab, ".landed") == ["met ring (0 0)", "diamond (10 0)", "diamond (20 0)"]
+  tab.click("Fold the right column over")
+  expect tab.is_visible("Solved in 2 folds!") and tab.count(css(".handle")) == 0
+}
+
+test "a wrong fold is called out, and can be undone" {
+  tab = playing("Ends")
+  tab.click("Fold the left 2 columns over")
+  expect tab.is_visible("No shortest solution begins this way.")
+  tab.click("Fold the left column over")
+  expect tab.is_visible("Some marks can no longer meet. Unfold, and try another way.")
+  tab.click("Unfold")
+  expect marks(tab, ".landed") == ["ring (0 0)", "ring (10 0)"]
+  tab.click("Start over")
+  expect marks(tab, ".landed").size == 4 and tab.is_disabled("Unfold")
+}
+
+test "a long way round is compared with the shortest" {
+  tab = open_studio("Wide\naa..")
+  tab.click("Fold it yourself")
+  tab.click("Fold the right column over")
+  tab.click("Fold the left column over")
+  expect tab.is_visible("Solved in 2 folds. It can be done in 1.")
+}
+
+test "another level starts flat" {
+  tab = playing("Ends")
+  tab.click("Fold the left 3 columns over")
+  tab.click("Checkers")
+  expect marks(tab, ".landed").size == 4 and tab.is_disabled("Unfold")
+}
