@@ -1,0 +1,40 @@
+import ./helpers { sheet }
+import ./library { Library }
+import ./sample { sample_batch }
+
+fn entry_of(rows: Str) -> Entry {
+  Entry(Family { original: Draft { name: rows, level: sheet(rows) }, twins: [] }, 4)
+}
+
+fn names(sequence: Sequence) -> List<Text> { sequence.entries.map(entry => "{entry.name()}") }
+
+test "levels are added by difficulty, and a mirror image isn't added again" {
+  var sequence = Sequence()
+  for rows in ["aabb", "aab/b..", "abba", "bbaa"] { sequence.add(entry_of(rows)) }
+  expect names(sequence) == ["abba", "aabb", "aab/b.."]
+  sequence.remove(sheet("bbaa"))
+  expect names(sequence) == ["abba", "aab/b.."]
+}
+
+test "a move can make a dip, which sorting mends" {
+  var sequence = Sequence.suggest(["aabb", "ab/ba", "aab/b..", "abba"].map(entry_of))
+  sequence.move(0, 2)
+  expect names(sequence) == ["aabb", "aab/b..", "abba"]
+  expect not sequence.dips_at(0) and not sequence.dips_at(1) and sequence.dips_at(2)
+  sequence.sort()
+  expect names(sequence) == ["abba", "aabb", "aab/b.."]
+}
+
+test "a suggestion runs from the easiest to the hardest, and adding stops at eight" {
+  entries = Library(sample_batch[..30], 3).entries
+  difficulties = entries.filter_map(entry => entry.profile?.difficulty)
+  var sequence = Sequence.suggest(entries)
+  expect sequence.entries.size == 5
+  expect sequence.entries[0].profile?.difficulty == difficulties.min()
+  expect sequence.entries[4].profile?.difficulty == difficulties.max()
+  for entry in entries { sequence.add(entry) }
+  expect sequence.entries.size == 8
+}
+
+expect Sequence.suggest([]).entries.is_empty()
+expect Sequence.suggest([entry_of("aa")]).entries.size == 1
