@@ -14,6 +14,12 @@ h1 { margin: 0; font-size: 1.3rem; line-height: 1.2; }
 .summary { margin: 0; color: var(--muted-foreground); font-size: 0.8rem; }
 .limit { display: flex; align-items: center; gap: 0.5rem; font-size: 0.85rem; }
 
-.workspace { display: grid; grid-template: minmax(0, 1fr) / 18.5rem minmax(0, 1fr) 25rem; }
-.filters { overflow: auto; padding: 1rem 1.25rem; border-right: 1px solid var(--border); background: var(--panel); }
-.details { overflow: auto; padding: 0.85rem 1.25rem 1.5rem; border-left: 1px solid var(--border); background: var(--panel); }
+.workspace {
+  display: grid;
+  grid-template:
+    "filters gallery details" minmax(0, 1fr)
+    "tray    tray    details" auto / 18.5rem minmax(0, 1fr) 25rem;
+}
+
+.filters { grid-area: filters; overflow: auto; padding: 1rem 1.25rem; border-right: 1px solid var(--border); background: var(--panel); }
+.details { grid-area: details; overflow: auto; padding: 0.85rem 1.25rem 1.5rem; border-left: 1px solid var(--border); background: var(--panel); }

@@ -1,5 +1,6 @@
 import icons { Icon }
 import widgets/dialog
+import widgets/toasts
 import widgets/tooltips
 import ./solver { max_limit }
 import ./ui/catalog
@@ -7,6 +8,7 @@ import ./ui/facet_panel { FacetPanel }
 import ./ui/gallery { Gallery }
 import ./ui/inspector { Inspector }
 import ./ui/level_editor { LevelEditor }
+import ./ui/tray { Tray }
 import ./ui/wording { folds_text }
 
 view Page() {
@@ -15,9 +17,11 @@ view Page() {
     <main class="workspace">
       <aside class="filters" aria-label="Facets"><FacetPanel/></aside>
       <Gallery/>
+      <Tray/>
       <aside class="details" aria-label="Selected level"><Inspector/></aside>
     </main>
     <dialog.ConfirmDialog/>
+    <toasts.ToastList/>
     <tooltips.Tooltips/>
   </div>
 }

@@ -2,7 +2,9 @@
 import unicode
 import ../facets { Choice, Filter, Order, is_named }
 import ../level { Draft }
+import ../library { Entry }
 import ./catalog
+import ./gathering
 
 pub var filter = Filter {}
 pub var search = ""
@@ -13,9 +15,13 @@ pub live named = catalog.library.entries.filter(entry => is_named(entry, unicode
 pub live shown = @order.arrange(@named.filter(entry => @filter.admits(entry)))
 pub live is_narrowed = not @filter.chosen.is_empty() or not @search.is_empty()
 
-// The inspector shows the level that was picked, for as long as that's listed, or else the first.
-pub live selected =
-  @shown.first_where(entry => entry.family.original == @picked) else @shown.first()
+// The inspector shows the level that was picked, for as long as that's listed or gathered,
+// or else the first.
+pub live selected = find(@shown, @picked) else @gathered_pick else @shown.first()
+
+// The library's entry is preferred, since it knows the level's duplicates.
+live gathered_pick = find(gathering.sequence.entries, @picked)
+  .map(entry => find(catalog.library.entries, @picked) else entry)
 
 pub fn pick(draft: Draft) { @picked = draft }
 pub fn toggle(choice: Choice) { @filter.toggle(choice) }
@@ -25,4 +31,8 @@ pub fn set_order(new_order: Order) { @order = new_order }
 pub fn clear() {
   @filter = Filter {}
   @search = ""
+}
+
+fn find(entries: [Entry], draft: Draft?) -> Entry? {
+  entries.first_where(entry => entry.family.original == draft)
 }

@@ -1,4 +1,4 @@
-.gallery { overflow: auto; padding: 0 1.25rem 1.5rem; scroll-padding: 7rem 0 1rem; }
+.gallery { grid-area: gallery; overflow: auto; padding: 0 1.25rem 1.5rem; scroll-padding: 7rem 0 1rem; }
 
 .toolbar {
   position: sticky;
@@ -62,3 +62,19 @@
 .unsolved .facts { font-style: italic; }
 
 .tags { display: flex; flex-wrap: wrap; gap: 0.2rem; margin-top: 0.25rem; }
+
+.gather {
+  position: absolute;
+  top: 3px;
+  right: 3px;
+  display: grid;
+  place-items: center;
+  width: 25px;
+  height: 25px;
+  border-radius: 50%;
+  background: var(--background);
+  font-size: 0.85rem;
+  cursor: pointer;
+}
+
+.gather:hover, .gather[aria-pressed="true"] { background: var(--primary); color: var(--primary-foreground); }

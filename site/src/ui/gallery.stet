@@ -7,6 +7,7 @@ import ../tricks { Trick }
 import ./browsing
 import ./catalog
 import ./drawing { Drawing }
+import ./gathering
 import ./wording { choice_text, difficulty_text, verdict }
 
 pub view Gallery() {
@@ -61,6 +62,8 @@ view Toolbar() {
 }
 
 view Tile(entry: Entry, is_selected: Bool) {
+  live is_gathered = gathering.sequence.has(entry.level())
+
   <li class="tile" class.selected={is_selected} class.unsolved={entry.profile is none}>
     <span class="mat" class.stacked={not entry.family.twins.is_empty()}>
       <Drawing picture={Picture(entry.level())}/>
@@ -88,5 +91,13 @@ view Tile(entry: Entry, is_selected: Bool) {
         <span class="tag">{trick.label}</span>
       }
     </span>
+    <button
+      class="plain gather"
+      aria-label="Gather {entry.name()}"
+      aria-pressed={@is_gathered}
+      on.click={gathering.toggle(entry)}
+    >
+      <Icon name={if @is_gathered { icons.check } else { icons.plus }}/>
+    </button>
   </li>
 }

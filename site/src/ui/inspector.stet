@@ -5,6 +5,7 @@ import ../library { Entry }
 import ../profile { Profile }
 import ./browsing
 import ./evidence { Evidence, Twins }
+import ./gathering
 import ./playtest { Playtest }
 import ./preview { Preview }
 import ./stage { Stage }
@@ -51,6 +52,13 @@ view Heading(entry: Entry) {
         if entry.profile is some(profile) { " · difficulty {difficulty_text(profile.difficulty)}" }
       </p>
     </hgroup>
+    <button class="small" on.click={gathering.toggle(entry)}>
+      if gathering.sequence.has(entry.level()) {
+        "Remove from sequence"
+      } else {
+        <Icon name={icons.plus}/>"Add to sequence"
+      }
+    </button>
   </header>
 }
 

@@ -1,0 +1,46 @@
+.tray {
+  display: grid;
+  grid-area: tray;
+  grid-template-columns: 18.5rem minmax(0, 1fr);
+  align-items: center;
+  min-height: 116px;
+  border-top: 1px solid var(--border);
+  background: var(--card);
+}
+
+.about { padding: 0.5rem 0 0.5rem 1.25rem; }
+h2 { margin: 0; font-size: 1rem; }
+.trend { margin: 0 0 0.5rem; color: var(--muted-foreground); font-size: 0.8rem; }
+.trend .link { font-size: inherit; }
+.actions { display: flex; gap: 0.2rem; }
+
+.invitation {
+  margin: 0 1.25rem;
+  padding: 1rem 2rem;
+  border: 1px dashed var(--input);
+  border-radius: var(--radius);
+  color: var(--muted-foreground);
+  font-size: 0.85rem;
+  text-align: center;
+}
+
+.tray .run { flex-wrap: nowrap; gap: 4px; overflow-x: auto; padding: 0.5rem 1.25rem 0.3rem; }
+.tray .run :global(li) { position: relative; flex: none; padding: 0; border: 0; background: none; box-shadow: none; }
+
+.stair { --square: 8px; width: 84px; font-size: 0.75rem; line-height: 1.3; text-align: center; }
+
+.riser {
+  display: grid;
+  place-items: center;
+  height: 66px;
+  margin-bottom: 2px;
+  border-radius: 4px;
+  background: linear-gradient(to top, var(--fill, #7c8fb1) var(--rise), var(--panel) var(--rise));
+}
+
+.riser :global(.drawing) { box-shadow: 0 1px 3px #0006; }
+.dips { --fill: #d9a441; }
+.label { display: block; width: 100%; overflow: hidden; font-weight: 600; text-align: center; text-overflow: ellipsis; white-space: nowrap; }
+.grade { color: var(--muted-foreground); }
+.remove { position: absolute; top: 0; right: 0; display: grid; place-items: center; width: 20px; height: 22px; font-size: 0.75rem; cursor: pointer; }
+.remove:hover { color: var(--primary-text); }

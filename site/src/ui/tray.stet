@@ -1,0 +1,94 @@
+// The gathered sequence, drawn as a staircase of difficulty.
+import icons { Icon }
+import extra/sortable { Sortable }
+import ../library { Entry }
+import ../picture { Picture }
+import ../solver { max_limit }
+import ./browsing
+import ./drawing { Drawing }
+import ./gathering
+import ./wording { difficulty_text }
+
+pub view Tray() {
+  entries = gathering.sequence.entries
+
+  <section class="tray" aria-label="Your sequence">
+    <Summary count={entries.size}/>
+    if entries.is_empty() {
+      <p class="invitation">
+        "Press + on a level to gather it here, in order of difficulty. Or choose a trick, and "
+        "Suggest picks a rising run from the levels shown."
+      </p>
+    } else {
+      <Sortable
+        class="run"
+        label="Sequence"
+        flow={:across}
+        items={entries}
+        id={entry => entry.family.original.level}
+        name={entry => entry.family.original.name}
+        on.move={gathering.move(value.from.index, value.to.index)}
+      >
+        view row(entry) { <Stair entry={entry}/> }
+      </Sortable>
+    }
+  </section>
+}
+
+view Summary(count: Int) {
+  <div class="about">
+    <h2>"Your sequence"</h2>
+    <p class="trend" role="status">
+      if not gathering.sequence.is_rising() {
+        <span class="warning">"The difficulty dips. "</span>
+        <button class="link" on.click={gathering.sort()}>"Sort it"</button>
+      } else if count > 1 {
+        "{count} levels, from easiest to hardest"
+      } else {
+        "{count.with_noun("level", "levels")} so far"
+      }
+    </p>
+    <div class="actions">
+      <button
+        class="small"
+        disabled={browsing.shown.all(entry => entry.profile is none)}
+        on.click={gathering.suggest(browsing.shown)}
+      >
+        <Icon name={icons.trending_up}/>"Suggest"
+      </button>
+      <button class="small ghost" disabled={count == 0} on.click={gathering.download()}>
+        "Download"
+      </button>
+      <button class="small ghost" disabled={count == 0} on.click={gathering.clear()}>
+        "Clear"
+      </button>
+    </div>
+  </div>
+}
+
+view Stair(entry: Entry) {
+  at = gathering.sequence.entries.find_where(other => other.level() == entry.level()) else return
+  dips = gathering.sequence.dips_at(at)
+  difficulty = entry.profile?.difficulty
+
+  <div
+    class="stair"
+    class.dips={dips}
+    style.--rise="{(difficulty else 0) / (max_limit + 1)}%"
+    on.click={browsing.pick(entry.family.original)}
+  >
+    <span class="riser"><Drawing picture={Picture(entry.level())}/></span>
+    <button class="plain label" aria-label="Show {entry.name()}">{entry.name()}</button>
+    <span class="grade">
+      {difficulty.map(difficulty_text) else "Unsolved"}
+      if dips { " ↓" }
+    </span>
+  </div>
+  <button
+    class="plain remove"
+    aria-label="Take out {entry.name()}"
+    on.click={gathering.remove(entry.level())}
+  >
+    <Icon name={icons.x}/>
+  </button>
+}

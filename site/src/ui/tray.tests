@@ -1,0 +1,94 @@
+import test_tabs { BrowserTab, css, wait }
+import ./fixture { open_studio }
+
+with test_tabs
+
+fn gathered(tab: BrowserTab) -> List<Text> { tab.texts(css(".stair .label")) }
+
+test "levels are gathered in order of difficulty, and kept" {
+  tab = open_studio()
+  tab.click("Gather Blanket")
+  tab.click("Add to sequence")
+  tab.click("Gather Ends")
+  tab.reload()
+  wait(1s)
+  expect gathered(tab) == ["Half", "Ends", "Blanket"]
+  expect tab.texts(css(".grade")) == ["1.66", "2.33", "3.87"]
+  expect tab.is_visible("3 levels, from easiest to hardest")
+  tab.click("Gather Ends")
+  tab.click("Take out Half")
+  expect gathered(tab) == ["Blanket"]
+}
+
+test "dragging a level out of order shows the dip, and sorting mends it" {
+  tab = open_studio()
+  tab.click("Suggest")
+  expect gathered(tab) == ["Half", "Ends", "Sleeve", "Blanket"]
+  tab.drag(css(".run li:first-child .riser"), css(".run li:last-child .remove"))
+  expect gathered(tab) == ["Ends", "Sleeve", "Blanket", "Half"]
+  expect tab.texts(css(".dips .grade")) == ["1.66 ↓"]
+  tab.click("Sort it")
+  expect gathered(tab) == ["Half", "Ends", "Sleeve", "Blanket"]
+}
+
+test "a suggestion follows the filter, and can be undone until the next change" {
+  tab = open_studio()
+  tab.click("Gather Half")
+  tab.click("Tuck required")
+  tab.click("Suggest")
+  expect gathered(tab) == ["Sleeve", "Blanket"]
+  tab.click("Undo")
+  expect gathered(tab) == ["Half"]
+  tab.click("Clear")
+  expect gathered(tab).is_empty() and tab.is_visible("Undo")
+  tab.click("Gather Sleeve")
+  wait(1s)
+  expect not tab.is_visible("Undo")
+}
+
+test "a gathered level can be seen when it's filtered out, and follows the limit" {
+  tab = open_studio()
+  tab.click("Gather Sleeve")
+  tab.click("1 fold")
+  tab.click("Show Sleeve")
+  expect tab.texts(css(".verdict")) == ["3 folds · difficulty 3.83"]
+  tab.click("Limit of 2 folds")
+  wait(1s)
+  expect tab.texts(css(".grade")) == ["Unsolved"]
+}
+
+test "a ninth level is refused" {
+  rows = ["aa", "aa.", "a.a", "aa..", ".aa.", "a.a.", "a..a", "abba", "aabb"]
+  tab = open_studio(rows.map(row => "Strip {row}\n{row}").join("\n\n"))
+  for row in rows { tab.click("Gather Strip {row}") }
+  expect gathered(tab).size == 8
+  expect tab.has_text(css(".toast"), "A sequence has at most 8 levels.")
+}
+
+test "two tabs gather into one sequence" {
+  (first, second) = (open_studio(), open_studio())
+  first.click("Gather Ends")
+  second.click("Gather Half")
+  wait(1s)
+  expect gathered(first) == ["Half", "Ends"] and gathered(second) == ["Half", "Ends"]
+}
+
+test "the download has each level with its solution" {
+  tab = open_studio()
+  tab.click("Gather Checkers")
+  tab.click("Gather Half")
+  tab.click("Download")
+  expect tab.downloads()[0].text() == """
+    Half
+    abba
+    # 1 fold
+    # Requires: Double
+    # 1. Fold the left 2 columns over
+
+    Checkers
+    ab
+    ba
+    # Unsolved within 4 folds
+
+    """
+}
