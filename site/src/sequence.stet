@@ -33,11 +33,13 @@ pub fn Sequence.restore(drafts: [Draft], limit: Limit) -> Sequence {
 pub fn Sequence.suggest(candidates: [Entry]) -> Sequence {
   claim result.is_rising()
 
-  ranked = candidates.filter(entry => entry.profile is not none).sorted_by(rank)
-  count = min(suggested_length, ranked.size)
-  var sequence = Sequence()
-  for i in 0..count {
-    sequence.add(ranked[i * (ranked.size - 1) / max(1, count - 1)])
+  var sequence = Sequence(), spare = candidates.filter(entry => entry.profile is not none)
+  easiest = spare.map(rank).min() else return sequence
+  hardest = spare.map(rank).max() else return sequence
+  for stair in 0..suggested_length {
+    target = easiest + (hardest - easiest) * stair / (suggested_length - 1)
+    spare.sort_by(entry => (rank(entry) - target).abs())
+    if not spare.is_empty() { sequence.add(spare.remove(0)) }
   }
 
   sequence

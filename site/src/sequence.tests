@@ -36,5 +36,11 @@ test "a suggestion runs from the easiest to the hardest, and adding stops at eig
   expect sequence.entries.size == 8
 }
 
+test "a crowd of easy levels doesn't fill a suggestion" {
+  easy = ["aa", "aa.", "aa..", ".aa.", "a..a", "abba", "aa...", ".aa..", "a..a."]
+  sequence = Sequence.suggest(easy.map(entry_of) + ["aabb", "aa./b.b", "aab/b.."].map(entry_of))
+  expect names(sequence)[2..] == ["aabb", "aa./b.b", "aab/b.."]
+}
+
 expect Sequence.suggest([]).entries.is_empty()
 expect Sequence.suggest([entry_of("aa")]).entries.size == 1
