@@ -1,18 +1,35 @@
 import icons { Icon }
 import widgets/dialog
+import widgets/shortcuts
 import widgets/toasts
 import widgets/tooltips
 import ./solver { max_limit }
+import ./ui/browsing
 import ./ui/catalog
 import ./ui/facet_panel { FacetPanel }
 import ./ui/gallery { Gallery }
+import ./ui/gathering
+import ./ui/help { Help, Shortcut, commands }
 import ./ui/inspector { Inspector }
 import ./ui/level_editor { LevelEditor }
 import ./ui/tray { Tray }
 import ./ui/wording { folds_text }
 
+var shows_help = false
+
+fn run(shortcut: Shortcut) {
+  match shortcut {
+    :next_level => browsing.pick_neighbor(1)
+    :previous_level => browsing.pick_neighbor(-1)
+    :gather => if browsing.selected is some(entry) { gathering.toggle(entry) }
+    :help => @shows_help = true
+  }
+}
+
 view Page() {
-  <div class="studio">
+  var listener = shortcuts.Listener()
+
+  <div class="studio" on.keydown={if @listener.press(event, commands) is some(id) { run(id) }}>
     <Masthead/>
     <main class="workspace">
       <aside class="filters" aria-label="Facets"><FacetPanel/></aside>
@@ -20,6 +37,7 @@ view Page() {
       <Tray/>
       <aside class="details" aria-label="Selected level"><Inspector/></aside>
     </main>
+    if @shows_help { <Help on.close={@shows_help = false}/> }
     <dialog.ConfirmDialog/>
     <toasts.ToastList/>
     <tooltips.Tooltips/>
@@ -45,6 +63,9 @@ view Masthead() {
     <LimitPicker/>
     <button class="ghost" on.click={@is_editing = true}>
       <Icon name={icons.file_plus}/>"Your levels"
+    </button>
+    <button class="ghost" aria-label="How it works" on.click={@shows_help = true}>
+      <Icon name={icons.info}/><span class="wide-only">"How it works"</span>
     </button>
   </header>
   if @is_editing { <LevelEditor on.close={@is_editing = false}/> }

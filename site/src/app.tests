@@ -1,10 +1,29 @@
 import test_tabs { css, open_tab, wait }
+import ./ui/fixture { open_studio }
 
-test "the page opens on the sample, solved within four folds" with test_tabs {
+with test_tabs
+
+test "the page opens on the sample, solved within four folds" {
   set_time_limit(120s)
   tab = open_tab("/")
   wait(1s)
   expect tab.texts(css(".summary")) == ["353 distinct levels, with 127 duplicates folded in"]
   expect tab.count(css(".tile")) == 353
   expect tab.count(css(".facts", text: "Unsolved within 4 folds")) == 38
+}
+
+test "the keys walk through the levels and gather them, but not from the search field" {
+  tab = open_studio()
+  for key in ["k", "j", "j", "k", "a"] { tab.press(key) }
+  expect tab.texts(css(".selected .name")) == ["Ends"]
+  tab.press_in("Find by name", "a")
+  expect tab.texts(css(".stair .label")) == ["Ends"]
+}
+
+test "the help opens and closes" {
+  tab = open_studio()
+  tab.click("How it works")
+  expect tab.is_visible("The puzzle")
+  tab.press("escape")
+  expect not tab.is_visible("The puzzle")
 }

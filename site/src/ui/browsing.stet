@@ -28,6 +28,13 @@ pub fn toggle(choice: Choice) { @filter.toggle(choice) }
 pub fn set_search(text: Str) { @search = text }
 pub fn set_order(new_order: Order) { @order = new_order }
 
+pub fn pick_neighbor(offset: Int) {
+  at = @shown.find_where(entry => entry.family.original == @selected?.family.original)
+  neighbor = @shown.get(at.map(it => it + offset) else 0) else return
+  pick(neighbor.family.original)
+  Window.scroll_into_view("selected-tile")
+}
+
 pub fn clear() {
   @filter = Filter {}
   @search = ""

@@ -64,7 +64,12 @@ view Toolbar() {
 view Tile(entry: Entry, is_selected: Bool) {
   live is_gathered = gathering.sequence.has(entry.level())
 
-  <li class="tile" class.selected={is_selected} class.unsolved={entry.profile is none}>
+  <li
+    id={if is_selected { "selected-tile" }}
+    class="tile"
+    class.selected={is_selected}
+    class.unsolved={entry.profile is none}
+  >
     <span class="mat" class.stacked={not entry.family.twins.is_empty()}>
       <Drawing picture={Picture(entry.level())}/>
     </span>

@@ -50,7 +50,8 @@
 .stamp { opacity: 0; pointer-events: none; animation: stamp 700ms ease-out var(--fold-time); }
 
 .score { display: flex; align-items: center; gap: 4px; width: 100%; padding: 5px 10px; background: #0003; color: #e6eaf3; font-size: 0.78rem; }
-.progress { margin-left: auto; }
+.goal { margin-left: 4px; opacity: 0.8; }
+.progress { margin-left: auto; white-space: nowrap; }
 
 /* A token has a mark in both its states, and the second is uncovered as the flap lands. */
 .token { display: grid; width: 20px; border-radius: 4px; background: var(--paper); }

@@ -55,6 +55,7 @@ view Score(level: Level, met: List<Ink>) {
         <Emblem ink={pair.ink} has_met={false}/><Emblem ink={pair.ink} has_met/>
       </span>
     }
+    <span class="goal">"Fold until each pair meets"</span>
     <span class="progress" role="status">"{met.size} of {level.pairs.size} met"</span>
   </div>
 }

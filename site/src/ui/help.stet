@@ -1,0 +1,48 @@
+// The keyboard's commands, and the dialog that explains the page.
+import widgets/dialog
+import widgets/shortcuts { Command }
+import ../tricks { Trick }
+
+pub type Shortcut = next_level | previous_level | gather | help
+
+pub const commands: List<Command<Shortcut>> = [
+  Command { id: :next_level, label: "Next level", keys: "j" },
+  Command { id: :previous_level, label: "Previous level", keys: "k" },
+  Command { id: :gather, label: "Add to the sequence, or remove", keys: "a" },
+  Command { id: :help, label: "Show this help", keys: "?" },
+]
+
+pub view Help(on.close) {
+  <dialog.Dialog class="help" aria-label="Help" on.close={on.close()}>
+    <h2 tabindex="-1" autofocus>"The puzzle"</h2>
+    <p>
+      "Fold the sheet along its lines until every pair of matching marks has met. A fold lifts all "
+      "the layers on one side of a line, and lays them over the other side. The ink soaks through, "
+      "so a mark is on both faces of the paper. Two marks "<b>"meet"</b>" when they're pressed "
+      "together with no paper between them."
+    </p>
+    <p>
+      "In the drawings, the back of the paper is tan, and a mark that's under other paper is faint."
+    </p>
+    <h2>"The labels"</h2>
+    <dl class="terms">
+      <dt>"Good opening"</dt>
+      <dd>
+        "A first fold that begins a shortest solution. The two ways to fold a line count apart."
+      </dd>
+      <dt>"Difficulty"</dt>
+      <dd>
+        "3.75 means that it takes 3 folds, and that 75% of the first folds aren't good openings."
+      </dd>
+      <dt>"Unsolved"</dt>
+      <dd>"It has no solution within the fold limit, though it may have a longer one."</dd>
+      for trick in Trick.all {
+        <dt><span class="tag">{trick.label}</span></dt>
+        <dd>{trick.meaning}</dd>
+      }
+    </dl>
+    <h2>"Keys"</h2>
+    <shortcuts.Sheet commands={commands}/>
+    <footer><button on.click={on.close()}>"Close"</button></footer>
+  </dialog.Dialog>
+}
