@@ -7,6 +7,11 @@
   --radius: 6px;
   --font-heading: "Iowan Old Style", "Palatino Linotype", Palatino, Georgia, "Hiragino Mincho ProN", serif;
   --background: light-dark(#faf7f0, #181a20);
+  --secondary: light-dark(#e7e0d0, #30353f);
+  --muted: light-dark(#eee8da, #272b34);
+  --accent: light-dark(#e7e0d0, #30353f);
+  --border: light-dark(#e0d9c8, #333844);
+  --card: light-dark(#fffdf8, #23262f);
   --panel: light-dark(#f3eee3, #1e2129);
   --mat: light-dark(#dfdccf, #2b303c);
   --blush: color-mix(in srgb, var(--primary) 13%, transparent);

@@ -18,8 +18,12 @@ h1 { margin: 0; font-size: 1.3rem; line-height: 1.2; }
   display: grid;
   grid-template:
     "filters gallery details" minmax(0, 1fr)
-    "tray    tray    details" auto / 18.5rem minmax(0, 1fr) 25rem;
+    "tray    tray    details" auto / auto minmax(0, 1fr) auto;
 }
 
-.filters { grid-area: filters; overflow: auto; padding: 1rem 1.25rem; border-right: 1px solid var(--border); background: var(--panel); }
-.details { grid-area: details; overflow: auto; padding: 0.85rem 1.25rem 1.5rem; border-left: 1px solid var(--border); background: var(--panel); }
+@media (max-width: 640px) {
+  .masthead { gap: 0.35rem 0; padding: 0.5rem 0.5rem 0.4rem 1rem; }
+  hgroup { flex-basis: 75%; margin-left: 0.6rem; }
+  .limit { margin-right: auto; }
+  .masthead > button { padding-inline: 0.4rem; }
+}

@@ -11,6 +11,7 @@ import ./ui/gallery { Gallery }
 import ./ui/gathering
 import ./ui/help { Help, Shortcut, commands }
 import ./ui/inspector { Inspector }
+import ./ui/layout { SidePanel }
 import ./ui/level_editor { LevelEditor }
 import ./ui/tray { Tray }
 import ./ui/wording { folds_text }
@@ -32,10 +33,10 @@ view Page() {
   <div class="studio" on.keydown={if @listener.press(event, commands) is some(id) { run(id) }}>
     <Masthead/>
     <main class="workspace">
-      <aside class="filters" aria-label="Facets"><FacetPanel/></aside>
+      <SidePanel panel={:filters}><FacetPanel/></SidePanel>
       <Gallery/>
       <Tray/>
-      <aside class="details" aria-label="Selected level"><Inspector/></aside>
+      <SidePanel panel={:details}><Inspector/></SidePanel>
     </main>
     if @shows_help { <Help on.close={@shows_help = false}/> }
     <dialog.ConfirmDialog/>

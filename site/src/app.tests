@@ -27,3 +27,22 @@ test "the help opens and closes" {
   tab.press("escape")
   expect not tab.is_visible("The puzzle")
 }
+
+test "on a phone, the facets and the level open in drawers, and nothing overflows" {
+  tab = open_studio()
+  tab.resize(360, 740)
+  tab.click("Suggest")
+  tab.click("Filter")
+  tab.click("Cover-up required")
+  tab.click("Back to the levels")
+  expect tab.texts(css(".tile .name")) == ["Blanket"]
+  expect not tab.overflows_horizontally(css("html"))
+  tab.click(css(".tile .name"))
+  expect tab.is_visible("3 folds · difficulty 3.87")
+    and not tab.overflows_horizontally(css(".drawer"))
+}
+
+test "no run of clicks and keys makes the page panic" {
+  set_time_limit(120s)
+  open_studio().run_random_steps(150)
+}

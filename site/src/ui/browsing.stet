@@ -5,6 +5,7 @@ import ../level { Draft }
 import ../library { Entry }
 import ./catalog
 import ./gathering
+import ./layout
 
 pub var filter = Filter {}
 pub var search = ""
@@ -23,7 +24,11 @@ pub live selected = find(@shown, @picked) else @gathered_pick else @shown.first(
 live gathered_pick = find(gathering.sequence.entries, @picked)
   .map(entry => find(catalog.library.entries, @picked) else entry)
 
-pub fn pick(draft: Draft) { @picked = draft }
+pub fn pick(draft: Draft) {
+  @picked = draft
+  layout.bring_up(:details)
+}
+
 pub fn toggle(choice: Choice) { @filter.toggle(choice) }
 pub fn set_search(text: Str) { @search = text }
 pub fn set_order(new_order: Order) { @order = new_order }

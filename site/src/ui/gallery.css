@@ -78,3 +78,10 @@
 }
 
 .gather:hover, .gather[aria-pressed="true"] { background: var(--primary); color: var(--primary-foreground); }
+
+@media (max-width: 640px) {
+  .gallery { padding-inline: 1rem; }
+  .toolbar { position: static; }
+  .tally { flex-basis: 60%; }
+  .toolbar input, .toolbar select { flex: 1 1 40%; }
+}

@@ -8,6 +8,7 @@ import ./browsing
 import ./catalog
 import ./drawing { Drawing }
 import ./gathering
+import ./layout
 import ./wording { choice_text, difficulty_text, verdict }
 
 pub view Gallery() {
@@ -37,6 +38,11 @@ pub view Gallery() {
 view Toolbar() {
   <div class="toolbar">
     <h2 class="tally" aria-live="polite">{browsing.shown.size.with_noun("level", "levels")}</h2>
+    if not layout.fits(:filters) {
+      <button class="primary" on.click={layout.bring_up(:filters)}>
+        <Icon name={icons.sliders_horizontal}/>"Filter"
+      </button>
+    }
     <input
       type="search"
       aria-label="Find by name"

@@ -24,8 +24,8 @@ h2 { margin: 0; font-size: 1rem; }
   text-align: center;
 }
 
-.tray .run { flex-wrap: nowrap; gap: 4px; overflow-x: auto; padding: 0.5rem 1.25rem 0.3rem; }
-.tray .run :global(li) { position: relative; flex: none; padding: 0; border: 0; background: none; box-shadow: none; }
+.tray .run { flex-wrap: nowrap; gap: 4px; overflow-x: auto; padding: 0.5rem 0.75rem 0.3rem; }
+.tray .run :global(li) { position: relative; flex: none; gap: 0; padding: 0; border: 0; background: none; box-shadow: none; }
 
 .stair { --square: 8px; width: 84px; font-size: 0.75rem; line-height: 1.3; text-align: center; }
 
@@ -44,3 +44,12 @@ h2 { margin: 0; font-size: 1rem; }
 .grade { color: var(--muted-foreground); }
 .remove { position: absolute; top: 0; right: 0; display: grid; place-items: center; width: 20px; height: 22px; font-size: 0.75rem; cursor: pointer; }
 .remove:hover { color: var(--primary-text); }
+
+@media (max-width: 1000px) {
+  .tray { grid-template-columns: minmax(0, 1fr); min-height: 0; }
+  .about { display: grid; grid-template-columns: 1fr auto; align-items: center; padding: 0.4rem 0.25rem 0.3rem 1rem; }
+  h2 { font-size: 0.9rem; }
+  .trend { grid-area: 2 / 1 / auto / -1; margin: 0; }
+  .actions { gap: 0; }
+  .invitation { display: none; }
+}

@@ -1,0 +1,43 @@
+// Each side panel becomes a drawer when the window is too narrow for it.
+import icons { Icon }
+import widgets/dialog
+
+pub table Panel | label: Str       | least_window_width: Int {
+  filters       | "Facets"         | 1120
+  details       | "Selected level" | 820
+}
+
+var window_width = Window.size().0
+var open_drawer: Panel? = none
+
+task follow_window {
+  loop {
+    await Window.wait_for(["resize"])
+    @window_width = Window.size().0
+    if @open_drawer is some(panel) and fits(panel) { @open_drawer = none }
+  }
+}
+
+pub fn fits(panel: Panel) -> Bool { @window_width >= panel.least_window_width }
+
+pub fn bring_up(panel: Panel) {
+  if not fits(panel) { @open_drawer = panel }
+}
+
+pub view SidePanel(panel: Panel, children: view()) {
+  if fits(panel) {
+    <aside class="docked {panel.name}" aria-label={panel.label}>children()</aside>
+  } else if @open_drawer == panel {
+    <dialog.Sheet
+      class="drawer"
+      side={if panel == :filters { :left } else { :right }}
+      aria-label={panel.label}
+      on.close={@open_drawer = none}
+    >
+      <button class="ghost small back" on.click={@open_drawer = none}>
+        <Icon name={icons.arrow_left}/>"Back to the levels"
+      </button>
+      <div class="contents">children()</div>
+    </dialog.Sheet>
+  }
+}
