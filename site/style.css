@@ -7,17 +7,20 @@
   --radius: 6px;
   --font-heading: "Iowan Old Style", "Palatino Linotype", Palatino, Georgia, "Hiragino Mincho ProN", serif;
   --background: light-dark(#faf7f0, #181a20);
-  --secondary: light-dark(#e7e0d0, #30353f);
+  --secondary: light-dark(#ebe5d6, #30353f);
   --muted: light-dark(#eee8da, #272b34);
-  --accent: light-dark(#e7e0d0, #30353f);
+  --accent: light-dark(#ebe5d6, #30353f);
+  --input: light-dark(#837b6c, #858b99);
   --border: light-dark(#e0d9c8, #333844);
   --card: light-dark(#fffdf8, #23262f);
-  --panel: light-dark(#f3eee3, #1e2129);
+  --panel: light-dark(#f5f1e7, #1e2129);
   --mat: light-dark(#dfdccf, #2b303c);
   --blush: color-mix(in srgb, var(--primary) 13%, transparent);
   --indigo: #223454;
   --paper: #fffcf4;
 }
+
+* { scrollbar-width: thin; scrollbar-color: var(--border) transparent; }
 
 /* The name of a trick. It's vermilion only where the trick is required. */
 .tag {

@@ -21,7 +21,7 @@ pub live sources = @saved_sources.value
 pub live limit = @saved_limit.value
 
 // While a new library is being solved, this is still the last one, with its own limit.
-pub var library = Library([], usual_limit)
+pub var library = Library([], @limit)
 pub var is_solving = true
 
 task solve {

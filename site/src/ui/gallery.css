@@ -38,6 +38,7 @@
   margin-bottom: 0.45rem;
   border-radius: var(--radius);
   background: var(--mat);
+  content-visibility: auto;
 }
 
 .mat :global(.drawing) { box-shadow: 0 1px 4px #0004; }

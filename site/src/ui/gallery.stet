@@ -24,7 +24,7 @@ pub view Gallery() {
     if browsing.shown.is_empty() {
       <p class="empty">
         if catalog.is_solving {
-          "Trying every way to fold every level…"
+          <span class="spinner"></span>"Trying every way to fold every level…"
         } else if catalog.library.entries.is_empty() {
           "The library is empty. Add some levels under “Your levels”."
         } else {

@@ -1,4 +1,5 @@
 .help { width: min(44rem, 100vw - 2rem); font-size: 0.9rem; }
+p { color: inherit; }
 h2 { outline: none; }
 
 .terms { display: grid; grid-template-columns: max-content 1fr; gap: 0.3rem 1rem; }

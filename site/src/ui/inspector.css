@@ -1,4 +1,4 @@
-.heading { display: flex; align-items: center; gap: 0.5rem; margin-bottom: 0.4rem; }
+.heading { display: flex; align-items: center; gap: 0.5rem; margin-bottom: 0.4rem; scroll-margin-top: 5rem; }
 hgroup { flex: 1; min-width: 0; margin: 0; }
 h2 { margin: 0; font-size: 1.35rem; overflow-wrap: anywhere; }
 .verdict { margin: 0; color: var(--muted-foreground); font-size: 0.82rem; }

@@ -44,7 +44,14 @@ pub view Inspector() {
 }
 
 view Heading(entry: Entry) {
-  <header class="heading">
+  // A new level is shown from its top, wherever the last was scrolled to.
+  task reveal_top {
+    restart on entry.level()
+
+    Window.scroll_into_view("level-heading")
+  }
+
+  <header id="level-heading" class="heading">
     <hgroup>
       <h2>{entry.name()}</h2>
       <p class="verdict">

@@ -65,3 +65,12 @@ test "a level that falls past the limit loses its preview" {
   expect tab.texts(css(".verdict")) == ["Unsolved within 2 folds"]
   expect not tab.is_visible("Play") and tab.count(css(".step")) == 0
 }
+
+test "a newly picked level is shown from its top" {
+  tab = open_studio()
+  tab.resize(1440, 600)
+  tab.scroll_by(css(".details"), 0, 500)
+  expect tab.bounding_box(css("#level-heading")).y < 0.0
+  tab.click("Ends")
+  expect tab.bounding_box(css("#level-heading")).y > 60.0
+}

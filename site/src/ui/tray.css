@@ -27,7 +27,10 @@ h2 { margin: 0; font-size: 1rem; }
 .tray .run { flex-wrap: nowrap; gap: 4px; overflow-x: auto; padding: 0.5rem 0.75rem 0.3rem; }
 .tray .run :global(li) { position: relative; flex: none; gap: 0; padding: 0; border: 0; background: none; box-shadow: none; }
 
-.stair { --square: 8px; width: 84px; font-size: 0.75rem; line-height: 1.3; text-align: center; }
+/* The grip sits in a corner, so that the stairs stand side by side. */
+.tray .run :global(li > button:first-child) { position: absolute; bottom: -4px; left: -2px; width: 24px; height: 24px; min-height: 0; padding: 0; scale: 0.75; }
+
+.stair { --square: 8px; width: 85px; font-size: 0.75rem; line-height: 1.3; text-align: center; }
 
 .riser {
   display: grid;
