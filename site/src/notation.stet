@@ -5,7 +5,11 @@
 //     b..a
 //
 // A line that begins with # is a comment.
+import unicode
 import ./level { Draft, Ink, Level, Pair, Side, Spot, max_side }
+
+// Some editors begin a file with this.
+const byte_order_mark = "\u{FEFF}"
 
 pub data Mistake { line_number: Int, reason: Text }
 
@@ -18,7 +22,7 @@ pub fn read_drafts(text: Str) -> List<Draft> fails Mistake {
 fn paragraphs(text: Str) -> List<List<Line>> {
   var found = List<List<Line>>(), current = List<Line>()
   for index, raw in text.lines() {
-    line = raw.trim()
+    line = unicode.trim(raw.strip_prefix(byte_order_mark) else raw)
     if line.starts_with("#") { continue }
     if not line.is_empty() {
       current.push(Line { number: index + 1, text: line })

@@ -15,6 +15,11 @@ test "reads levels, past comments, stray spaces and Windows line ends" {
 
 expect read_drafts(" \n").is_empty()
 
+test "a byte order mark and full-width spaces are ignored" {
+  drafts = read_drafts("\u{FEFF}# Batch\nOne\naa\u{3000}\n\u{3000}\nTwo\nbb")
+  expect drafts.map(draft => draft.name) == ["One", "Two"]
+}
+
 test "a mistake names its line" {
   expect complaint("a..\n.bb\n..a") == "1: This looks like a row. Put a name above it."
   expect complaint("One\naa\n\nTwo") == "4: “Two” has no rows under it."
