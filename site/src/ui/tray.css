@@ -28,7 +28,7 @@ h2 { margin: 0; font-size: 1rem; }
 .tray .run :global(li) { position: relative; flex: none; gap: 0; padding: 0; border: 0; background: none; box-shadow: none; }
 
 /* The grip sits in a corner, so that the stairs stand side by side. */
-.tray .run :global(li > button:first-child) { position: absolute; bottom: -4px; left: -2px; width: 24px; height: 24px; min-height: 0; padding: 0; scale: 0.75; }
+.tray .run :global(li > button:first-child) { position: absolute; bottom: -4px; left: -2px; width: 24px; height: 24px; min-height: 0; padding: 3px 6px; scale: 0.75; }
 
 .stair { --square: 8px; width: 85px; font-size: 0.75rem; line-height: 1.3; text-align: center; }
 
