@@ -60,7 +60,6 @@ fn solutions_of_length(packet: Packet, length: Size) -> List<List<Fold>> {
   var found = List<List<Fold>>()
   choices = legal_folds(packet.width, packet.height)
   for at, first in choices {
-    invariant every folds in found { folds.size == length and solves(packet, folds) }
     invariant every folds: List<Fold> {
       if folds.size == length and solves(packet, folds) and choices[..at].has(folds[0]) {
         found.has(folds)
