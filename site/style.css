@@ -7,9 +7,9 @@
   --radius: 6px;
   --font-heading: "Iowan Old Style", "Palatino Linotype", Palatino, Georgia, "Hiragino Mincho ProN", serif;
   --background: light-dark(#faf7f0, #181a20);
-  --secondary: light-dark(#ede7d9, #30353f);
+  --secondary: light-dark(#ede7d9, #2b2f38);
   --muted: light-dark(#eee8da, #272b34);
-  --accent: light-dark(#ede7d9, #30353f);
+  --accent: light-dark(#ede7d9, #2b2f38);
   --input: light-dark(#837b6c, #858b99);
   --border: light-dark(#e0d9c8, #333844);
   --card: light-dark(#fffdf8, #23262f);
