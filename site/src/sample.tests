@@ -20,3 +20,14 @@ test "the sample has duplicates, dead ends, every length and a level for every t
     expect profiles.any(profile => profile.need(trick) == :required)
   }
 }
+
+test "every solution of every sample level works on real layers" {
+  set_time_limit(120s)
+  for draft in sample_batch {
+    profile = Profile.of(draft.level, 5) else continue
+    for folds in profile.solutions {
+      paper = Paper.folded(draft.level, folds)
+      expect draft.level.pairs.all(pair => paper.joins(pair))
+    }
+  }
+}

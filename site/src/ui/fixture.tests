@@ -55,3 +55,10 @@ pub fn marks(tab: BrowserTab, within: Str) -> List<Text> {
     "{if has_met { "met " } else { "" }}{classes.replace("blot ", "")}{place.replace("translate", " ")}"
   })
 }
+
+pub fn style_of(tab: BrowserTab, selector: Str) -> Text {
+  (tab.attribute(css(selector), "style") else panic("no style"))
+    .replace(" ", "")
+    .replace(";", " ")
+    .trim()
+}

@@ -1,5 +1,5 @@
 import test_tabs { BrowserTab, css, wait }
-import ./fixture { open_studio }
+import ./fixture { marks, open_studio, style_of }
 
 with test_tabs
 
@@ -78,4 +78,19 @@ test "searching for a duplicate finds its original" {
 
 test "an empty library says what to do" {
   expect open_studio("").is_visible("The library is empty. Add some levels under “Your levels”.")
+}
+
+test "a tile draws its own level, and a bar is as tall as its count" {
+  tab = open_studio()
+  expect marks(tab, ".unsolved")
+    == ["ring (0 0)", "diamond (10 0)", "diamond (0 10)", "ring (10 10)"]
+  expect style_of(tab, "[aria-label='2 folds'] .bar") == "height:18px"
+  expect style_of(tab, "[aria-label='3 folds'] .bar") == "height:36px"
+}
+
+test "the last choice of openings also takes the levels that have more" {
+  // A separate brute-force solver finds 12 good openings for this one.
+  tab = open_studio("Pinwheel\naa.b/...b/d.../d.cc\n\nBook\naa".replace("/", "\n"))
+  tab.click("6 or more good openings")
+  expect tab.texts(css(".tile .facts")) == ["4 folds · 12 openings"]
 }

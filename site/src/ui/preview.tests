@@ -1,5 +1,5 @@
 import test_tabs { css, wait }
-import ./fixture { marks, open_studio }
+import ./fixture { marks, open_studio, style_of }
 
 with test_tabs
 
@@ -73,4 +73,13 @@ test "a newly picked level is shown from its top" {
   expect tab.bounding_box(css("#level-heading")).y < 0.0
   tab.click("Ends")
   expect tab.bounding_box(css("#level-heading")).y > 60.0
+}
+
+test "the guide shades the next flap, and each thumbnail shows the paper after its fold" {
+  tab = open_studio()
+  tab.click("Blanket")
+  expect style_of(tab, ".guide") == "--x:0 --y:1 --width:3 --height:2"
+  expect marks(tab, ".steps li:first-child") == [
+    "diamond (10 0)", "diamond (20 0)", "ring (0 10)", "met clover (10 10)", "ring faint (20 10)",
+  ]
 }

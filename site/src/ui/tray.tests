@@ -1,5 +1,5 @@
 import test_tabs { BrowserTab, css, wait }
-import ./fixture { open_studio }
+import ./fixture { marks, open_studio, style_of }
 
 with test_tabs
 
@@ -91,4 +91,11 @@ test "the download has each level with its solution" {
     # Unsolved within 4 folds
 
     """
+}
+
+test "a stair draws its level, and rises with its difficulty" {
+  tab = open_studio()
+  tab.click("Gather Sleeve")
+  expect marks(tab, ".stair") == ["ring (0 0)", "ring (10 0)", "diamond (20 0)", "diamond (0 10)"]
+  expect style_of(tab, ".stair") == "--rise:63%"
 }
