@@ -9,6 +9,8 @@ test "typed levels are solved, folded together and kept" {
   tab.type("Levels as text", "Boat\naa.\n\nBoat again\n.aa")
   expect tab.texts(css(".findings")) == ["2 levels"]
   tab.click("Save and solve")
+  wait(1s)
+  expect tab.texts(css(".tile .name")) == ["Boat"]
   tab.reload()
   wait(1s)
   expect tab.texts(css(".summary")) == ["1 distinct level, with 1 duplicate folded in"]
