@@ -93,6 +93,41 @@ test "the download has each level with its solution" {
     """
 }
 
+test "the download doesn't require a trick that only some solutions use" {
+  // Its other solution, right 2, is an Overhang.
+  tab = open_studio("Boat\naa.")
+  tab.click("Gather Boat")
+  tab.click("Download")
+  expect tab.downloads()[0].text() == "Boat\naa.\n# 1 fold\n# 1. Fold the left column over\n"
+}
+
+test "the download has every required trick, and the folds in the order that solves the level" {
+  tab = open_studio()
+  tab.click("Gather Sleeve")
+  tab.click("Download")
+  expect tab.downloads()[0].text() == """
+    Sleeve
+    aab
+    b..
+    # 3 folds
+    # Requires: Tuck
+    # Requires: Hold back
+    # 1. Fold the top row over
+    # 2. Fold the left column over
+    # 3. Fold the left column over
+
+    """
+}
+
+test "a download can be opened again as levels" {
+  tab = open_studio()
+  for name in ["Checkers", "Blanket", "Ends"] { tab.click("Gather {name}") }
+  tab.click("Download")
+  reopened = open_studio(tab.downloads()[0].text())
+  expect reopened.texts(css(".tile .name")) == ["Ends", "Blanket", "Checkers"]
+  expect reopened.count(css(".gather[aria-pressed=true]")) == 3
+}
+
 test "a stair draws its level, and rises with its difficulty" {
   tab = open_studio()
   tab.click("Gather Sleeve")
