@@ -28,13 +28,21 @@ task solve {
   restart on @limit, @sources
 
   @is_solving = true
-  fold_limit = @limit
-  drafts = @sources.drafts()
-  solved = await worker.run(() => Library(drafts, fold_limit))
-
-  // If the worker couldn't be loaded, the page does the work itself.
-  @library = solved else Library(drafts, fold_limit)
+  @library = await solved_library(@sources.drafts(), @limit)
   @is_solving = false
+}
+
+fn solved_library(drafts: List<Draft>, fold_limit: Limit) -> Library {
+  // If the worker couldn't be loaded, the page does the same work itself. A page test's worker
+  // always loads, so only this claim checks that path.
+  claim if succeeds and solve_in_worker returned none { result == Library(drafts, fold_limit) }
+
+  solved = await solve_in_worker(drafts, fold_limit)
+  solved else Library(drafts, fold_limit)
+}
+
+fn solve_in_worker(drafts: List<Draft>, fold_limit: Limit) -> Library? {
+  await worker.run(() => Library(drafts, fold_limit))
 }
 
 pub fn set_limit(new_limit: Limit) { @saved_limit.set(new_limit) }

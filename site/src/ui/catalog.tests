@@ -1,4 +1,43 @@
+import test_tabs { BrowserTab, css, wait }
+import ./fixture { open_studio }
+
+fn facts(tab: BrowserTab) -> List<Text> { tab.texts(css(".tile .facts")) }
+
+const sleeve = "Sleeve\naab\nb.."
+
 test "her own levels come before the sample's" {
   drafts = Sources { own_text: "Boat\naa" }.drafts()
   expect drafts.size == 481 and drafts[0].name == "Boat"
+}
+
+test "the chosen limit outlasts a reload, and reaches another tab" with test_tabs {
+  (tab, other) = (open_studio(sleeve), open_studio(sleeve))
+  tab.click("Limit of 2 folds")
+  tab.reload()
+  wait(1s)
+  expect facts(tab) == ["Unsolved within 2 folds"] and facts(other) == ["Unsolved within 2 folds"]
+}
+
+test "a label keeps its own limit during a solve, and the last limit chosen wins" with test_tabs {
+  tab = open_studio(sleeve)
+  tab.click("Limit of 2 folds")
+  wait(1s)
+
+  // Sleeve takes 3 folds, so it would be false to call it unsolved within 5.
+  tab.click("Limit of 5 folds")
+  expect tab.texts(css(".summary")) == ["Solving every level within 5 folds…"]
+  expect facts(tab) == ["Unsolved within 2 folds"]
+  expect tab.count(css(".column[aria-label='Unsolved within 2 folds']")) == 1
+  tab.click("Limit of 2 folds")
+  tab.click("Limit of 3 folds")
+  wait(1s)
+  expect facts(tab) == ["3 folds · 1 opening"]
+  expect tab.count(css(".column[aria-label='Unsolved within 3 folds']")) == 1
+}
+
+test "saved levels that were damaged are left for the editor to point out" with test_tabs {
+  tab = open_studio("Boat\naab")
+  expect facts(tab).is_empty()
+  tab.click("Your levels")
+  expect tab.is_visible("Line 1: “Boat” needs 2 of the mark b, and has 1.")
 }
