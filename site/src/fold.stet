@@ -25,9 +25,13 @@ pub fn Fold.fits(self, width: Side, height: Side) -> Bool { @depth < @span(width
 // The narrowest flaps come first, so that the first solution that's found is a natural one.
 pub fn legal_folds(width: Side, height: Side) -> List<Fold> {
   claim every fold: Fold { result.has(fold) == fold.fits(width, height) }
+  claim result.all_distinct(fold => fold)
+  claim result.size == 2 * (width - 1) + 2 * (height - 1)
 
   var folds = List<Fold>()
   for depth in 1..max_side {
+    invariant folds.size == 2 * (min(depth, width) - 1) + 2 * (min(depth, height) - 1)
+
     if depth < width {
       folds += [Fold { edge: :left, depth }, Fold { edge: :right, depth }]
     }

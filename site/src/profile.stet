@@ -26,6 +26,11 @@ pub type Profile {
   claim every fold: Fold {
     @good_openings.has(fold) == @solutions.any(folds => folds.first() == fold)
   }
+  // The page counts both lists, as in "Solution 1 of 8" and "Good openings: 4 of 6".
+  claim @solutions.all_distinct(folds => folds)
+  claim @good_openings.all_distinct(fold => fold)
+  // Each line of the grid can be folded from either side.
+  claim @opening_count == 2 * (@level.width - 1) + 2 * (@level.height - 1)
   claim every trick: Trick {
     @required.has(trick) == @solutions.all(folds => uses(@level, folds, trick))
   }

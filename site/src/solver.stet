@@ -27,6 +27,7 @@ pub fn shortest_solutions(level: Level, limit: Limit) -> List<List<Fold>> {
   claim result.is_empty() == is_beyond(level, limit)
   claim result.is_empty()
     or every folds: List<Fold> { result.has(folds) == is_shortest_solution(level, folds) }
+  claim result.all_distinct(folds => folds)
 
   start = Packet.flat(level)
   for length in 0..limit + 1 {
@@ -44,6 +45,8 @@ fn solutions_of_length(packet: Packet, length: Size) -> List<List<Fold>> {
   claim every folds: List<Fold> {
     if folds.size == length and solves(packet, folds) { result.has(folds) }
   }
+
+  claim result.all_distinct(folds => folds)
 
   if length == 0 {
     return if packet.is_solved() { [[]] } else { [] }
@@ -66,6 +69,10 @@ fn solutions_of_length(packet: Packet, length: Size) -> List<List<Fold>> {
       }
     }
 
+    invariant found.all_distinct(folds => folds)
+    invariant every folds in found { folds.size > 0 and choices[..at].has(folds[0]) }
+
+    prove not choices[..at].has(first)
     found += each_after(first, solutions_of_length(packet.after(first), length - 1))
   }
 
@@ -78,6 +85,8 @@ fn each_after(first: Fold, endings: [List<Fold>]) -> List<List<Fold>> {
   claim every folds: List<Fold> {
     if folds.first() == first and endings.has(folds[1..]) { result.has(folds) }
   }
+
+  claim if endings.all_distinct(folds => folds) { result.all_distinct(folds => folds) }
 
   endings.map(ending => [first] + ending)
 }
