@@ -22,7 +22,7 @@ pub const max_pairs = 4
 pub data Pair { ink: Ink, first: Spot, second: Spot }
 
 pub data Level { width: Side, height: Side, pairs: List<Pair> }
-  where pairs.size <= max_pairs and every pair in pairs {
+  where 1 <= pairs.size <= max_pairs and every pair in pairs {
     pair.first.is_within(width, height) and pair.second.is_within(width, height)
   }
 

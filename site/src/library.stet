@@ -13,6 +13,7 @@ pub type Entry {
   // A level is unsolved just when it has no solution within the limit.
   claim (@profile is none) == is_beyond(@family.original.level, @limit)
   claim if @profile is some(profile) { profile.level == @family.original.level }
+  claim if @profile is some(profile) { profile.fold_count() <= @limit }
 
 pub fn Entry.new(family: Family, limit: Limit) -> Entry {
   claim result.family == family and result.limit == limit
@@ -34,6 +35,9 @@ pub fn Library.new(drafts: [Draft], limit: Limit) -> Library {
   claim every draft in drafts {
     any entry in result.entries { are_twins(entry.level(), draft.level) }
   }
+
+  claim every entry in result.entries { drafts.has(entry.family.original) }
+  claim result.entries.size + result.duplicate_count() == drafts.size
 
   Library { entries: families(drafts).map(family => Entry(family, limit)), limit }
 }

@@ -31,6 +31,8 @@ pub type Profile {
   claim @good_openings.all_distinct(fold => fold)
   // Each line of the grid can be folded from either side.
   claim @opening_count == 2 * (@level.width - 1) + 2 * (@level.height - 1)
+  // The figure before the point is the number of folds, so more folds always rank as harder.
+  claim every folds in @solutions { @difficulty / 100 == folds.size }
   claim every trick: Trick {
     @required.has(trick) == @solutions.all(folds => uses(@level, folds, trick))
   }

@@ -35,7 +35,7 @@ fn next_level(edit rng: Rng, earlier: [Draft]) -> Level {
     folded_contacts(edit rng, Paper.flat(width, height))
   }
 
-  // allow(slow-guard): a level has at most four pairs.
+  // allow(slow-guard): a level has one to four pairs.
   Level { width, height, pairs: inked(candidates, rng.between(2, 4)) }
 }
 
