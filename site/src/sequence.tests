@@ -25,6 +25,20 @@ test "a move can make a dip, which sorting mends" {
   expect names(sequence) == ["abba", "aabb", "aab/b.."]
 }
 
+test "a level goes after its equals, and the others keep the order that they were dragged to" {
+  var sequence = Sequence()
+  for rows in ["abba", "aab/b..", "aa"] { sequence.add(entry_of(rows)) }
+  sequence.move(0, 2)
+  sequence.add(entry_of("a..a"))
+  expect names(sequence) == ["abba", "a..a", "aab/b..", "aa"]
+}
+
+test "a saved sequence that was edited by hand loses its duplicates, and all past the eighth" {
+  rows = ["aabb", "bbaa", "aa", "aa.", "a.a", "aa..", ".aa.", "a.a.", "a..a", "abba"]
+  sequence = Sequence.restore(rows.map(row => entry_of(row).family.original), 2)
+  expect names(sequence) == ["aabb", "aa", "aa.", "a.a", "aa..", ".aa.", "a.a.", "a..a"]
+}
+
 test "a suggestion runs from the easiest to the hardest, and adding stops at eight" {
   entries = Library(sample_batch[..30], 3).entries
   difficulties = entries.filter_map(entry => entry.profile?.difficulty)
@@ -39,7 +53,9 @@ test "a suggestion runs from the easiest to the hardest, and adding stops at eig
 test "a crowd of easy levels doesn't fill a suggestion" {
   easy = ["aa", "aa.", "aa..", ".aa.", "a..a", "abba", "aa...", ".aa..", "a..a."]
   sequence = Sequence.suggest(easy.map(entry_of) + ["aabb", "aa./b.b", "aab/b.."].map(entry_of))
-  expect names(sequence)[2..] == ["aabb", "aa./b.b", "aab/b.."]
+
+  // From 1.00 to 3.83, the stairs between are at 1.70, 2.41 and 3.12.
+  expect names(sequence) == ["aa", "aa..", "aabb", "aa./b.b", "aab/b.."]
 }
 
 expect Sequence.suggest([]).entries.is_empty()
