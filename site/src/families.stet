@@ -19,6 +19,12 @@ pub fn families(drafts: [Draft]) -> List<Family> {
   }
 
   claim every family in result { drafts.has(family.original) }
+  claim every draft in drafts {
+    any family in result {
+      family.original == draft or family.twins.any(twin => twin.draft == draft)
+    }
+  }
+
   claim result.sum(family => 1 + family.twins.size) == drafts.size
 
   // Each duplicate is turned just as its label says.

@@ -53,6 +53,59 @@ pub proof fn twins_are_mutual(a: Level, b: Level) {
   }
 }
 
+// With the next lemma, this makes a level the twin of whatever quarter turns and mirrorings make of
+// it. Those two are written in level.stet, without the table above.
+pub proof fn turning_makes_a_twin(level: Level) {
+  claim are_twins(level, level.turned_right()) by {
+    prove Turn.clockwise.makes(level, level.turned_right())
+  }
+
+  claim are_twins(level, level.mirrored()) by { prove Turn.mirror.makes(level, level.mirrored()) }
+}
+
+pub proof fn twins_of_twins_are_twins(a: Level, b: Level, c: Level) {
+  require are_twins(a, b) and are_twins(b, c)
+  claim are_twins(a, c)
+
+  if turn_between(a, b) is some(first) and turn_between(b, c) is some(second) {
+    turns_combine(first, second, a, b, c)
+  }
+}
+
+proof fn turns_combine(first: Turn, second: Turn, a: Level, b: Level, c: Level) {
+  require first.makes(a, b) and second.makes(b, c)
+  claim combined(first, second).makes(a, c)
+
+  prove every from in a.pairs {
+    every via in b.pairs {
+      every to in c.pairs {
+        if first.carries(from, via, b) and second.carries(via, to, c) {
+          combined(first, second).carries(from, to, c)
+        }
+      }
+    }
+  }
+}
+
+spec fn combined(first: Turn, second: Turn) -> Turn {
+  (flips_x, flips_y) = if second.swaps {
+    (first.flips_y, first.flips_x)
+  } else {
+    (first.flips_x, first.flips_y)
+  }
+
+  match (first.swaps != second.swaps, flips_x != second.flips_x, flips_y != second.flips_y) {
+    (false, false, false) => :same
+    (true, true, false) => :clockwise
+    (false, true, true) => :half
+    (true, false, true) => :counterclockwise
+    (false, true, false) => :mirror
+    (false, false, true) => :upside_down
+    (true, false, false) => :diagonal
+    (true, true, true) => :antidiagonal
+  }
+}
+
 spec fn undone(turn: Turn) -> Turn {
   match turn {
     :clockwise => :counterclockwise
