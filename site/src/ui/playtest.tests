@@ -1,4 +1,4 @@
-import test_tabs { BrowserTab, css }
+import test_tabs { BrowserTab, css, wait }
 import ./fixture { marks, open_studio }
 
 with test_tabs
@@ -47,4 +47,23 @@ test "another level starts flat" {
   tab.click("Fold the left 3 columns over")
   tab.click("Checkers")
   expect marks(tab, ".landed").size == 4 and tab.is_disabled("Unfold")
+}
+
+test "a level that's past the limit can still be solved by hand" {
+  tab = playing("Sleeve")
+  tab.click("Limit of 2 folds")
+  wait(1s)
+  tab.click("Fold the top row over")
+  expect tab.is_visible("This can't be solved within the limit, but you may go past it.")
+  for _ in 0..2 { tab.click("Fold the left column over") }
+  expect tab.is_visible("Solved in 3 folds!")
+}
+
+test "a sealed mark is pointed out at once, while there are still folds to make" {
+  // Two folds from the left roll the first ring up between two blanks.
+  tab = open_studio("Long\na...a")
+  tab.click("Fold it yourself")
+  for _ in 0..2 { tab.click("Fold the left column over") }
+  expect tab.is_visible("Some marks can no longer meet. Unfold, and try another way.")
+  expect tab.count(css(".handle")) == 4
 }
