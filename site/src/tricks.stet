@@ -1,7 +1,7 @@
 // The ideas that a solution can use, and that a level can teach.
 import ./fold { Fold, legal_folds }
 import ./level { Ink, Level, Spot }
-import ./packet { Packet }
+import ./packet { Packet, solves }
 
 pub table Trick | label: Str  | meaning: Str {
   cover_up      | "Cover-up"  | "Fold paper down over a pair that has already met."
@@ -18,8 +18,14 @@ pub type Step { before: Packet, pub readonly fold: Fold, after: Packet, previous
 
 // Makes the folds in turn, as far as they're legal.
 pub fn steps(level: Level, folds: [Fold]) -> List<Step> {
+  // A preview lists these, so it leaves out no fold of its solution.
+  claim if solves(Packet.flat(level), folds) { result.map(step => step.fold) == folds }
+
   var made = List<Step>(), packet = Packet.flat(level)
-  for fold in folds {
+  for at, fold in folds {
+    invariant made.map(step => step.fold) == folds[..at]
+    invariant if solves(Packet.flat(level), folds) { solves(packet, folds[at..]) }
+
     if not packet.allows(fold) { break }
     after = packet.after(fold)
     made.push(Step { before: packet, fold, after, previous: made.last()?.fold })
