@@ -42,3 +42,16 @@ test "what's written reads back as the same sheet" (seed: u32) {
 }
 
 test "no text makes the reader panic" (lines: List<Text>) { _ = complaint(lines.join("\n")) }
+
+// A sequence is saved as text, and all of it is lost if one name doesn't read back.
+test "any name that can be read is the same after it's written and read again" {
+  pieces: List<Text> = ["", " ", "\u{FEFF}", "\u{3000}", "\r", "\u{2028}", "#", "aa", "鶴"]
+  for a in pieces {
+    for b in pieces {
+      for c in pieces {
+        drafts = read_drafts("{a}{b}{c}\nbb") catch _ { continue }
+        expect read_drafts(drafts.map(write_draft).join("\n")) == drafts
+      }
+    }
+  }
+}
