@@ -17,6 +17,10 @@ test "all eight orientations are one family, and each is named for its turn" {
   expect family.twins.map(twin => twin.turn) == [
     :same, :clockwise, :half, :counterclockwise, :mirror, :upside_down, :diagonal, :antidiagonal,
   ]
+  expect family.twins.map(twin => twin.turn.label) == [
+    "an exact copy", "turned right", "turned halfway", "turned left", "mirrored sideways",
+    "mirrored top to bottom", "mirrored diagonally", "mirrored diagonally",
+  ]
 }
 
 test "a shift, a wider sheet, other inks or another pair makes a different level" {

@@ -60,6 +60,7 @@ test "lowering the limit relabels the levels that are past it" {
   expect names(tab) == ["Sleeve", "Checkers", "Blanket"]
   expect tab.count(css(".facts", text: "Unsolved within 2 folds")) == 3
   expect tab.count(css(".tile .tag")) == 0
+  expect tab.is_visible("Remove Unsolved within 2 folds")
 }
 
 test "unsolved levels sort last both ways" {
@@ -93,4 +94,27 @@ test "the last choice of openings also takes the levels that have more" {
   tab = open_studio("Pinwheel\naa.b/...b/d.../d.cc\n\nBook\naa".replace("/", "\n"))
   tab.click("6 or more good openings")
   expect tab.texts(css(".tile .facts")) == ["4 folds · 12 openings"]
+}
+
+test "each count stands under its own heading" {
+  tab = open_studio()
+  expect tab.texts(css(".matrix .heading")) == ["Required", "Optional", "Unused"]
+  expect tab.texts(css(".matrix .trick, .cell"))[..8].join(" ") == "Cover-up 1 1 2 Tuck 2 0 2"
+  expect tab.texts(css(".tick")).join(" ") == "1 2 3 4 Unsolved " + "1 2 3 4 5 6+ " + "1 2 3 4"
+}
+
+test "the counts follow the search" {
+  tab = open_studio()
+  tab.type("Find by name", "half")
+  expect tab.texts(css(".column .count")).join("") == "10000" + "010000" + "0100"
+  expect tab.texts(css(".cell.required")).join("") == "000100"
+}
+
+test "a level that takes five folds is solved only at the highest limit" {
+  tab = open_studio("Ume\n.bbc\n..dd\naa.c")
+  expect tab.texts(css(".tile .facts")) == ["Unsolved within 4 folds"]
+  tab.click("Limit of 5 folds")
+  wait(1s)
+  tab.click("5 folds")
+  expect names(tab) == ["Ume"]
 }

@@ -63,6 +63,7 @@ test "a level that falls past the limit loses its preview" {
   tab.click("Limit of 2 folds")
   wait(10s)
   expect tab.texts(css(".verdict")) == ["Unsolved within 2 folds"]
+  expect tab.has_text(css(".note"), "no way to match every pair in 2 folds or fewer")
   expect not tab.is_visible("Play") and tab.count(css(".step")) == 0
 }
 
