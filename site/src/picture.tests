@@ -13,3 +13,9 @@ test "a flap shows its back, its edge, a match, and a faint mark beneath it" {
     Blot { ink: :diamond, spot: Spot { x: 1, y: 1 }, is_hidden: false, has_met: false },
   ]
 }
+
+test "a flap from the top has its edge below it" {
+  picture = Picture(sheet("a./a./.."), moves("top 1"))
+  expect picture.top_edges == [Spot { x: 0, y: 1 }, Spot { x: 1, y: 1 }]
+  expect picture.left_edges.is_empty()
+}

@@ -1,5 +1,5 @@
 import test_tabs { BrowserTab, css, wait }
-import ./fixture { marks, open_studio }
+import ./fixture { marks, open_studio, style_of }
 
 with test_tabs
 
@@ -13,6 +13,7 @@ fn playing(name: Str) -> BrowserTab {
 test "a level is folded by hand, with only its legal folds on offer" {
   tab = playing("Ends")
   expect tab.count(css(".handle")) == 6
+  expect style_of(tab, "[aria-label='Fold the right column over']") == "--hinge:3"
   tab.hover("Fold the left column over")
   expect tab.count(css(".guide.left")) == 1
   tab.click("Fold the left column over")

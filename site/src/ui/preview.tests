@@ -84,3 +84,40 @@ test "the guide shades the next flap, and each thumbnail shows the paper after i
     "diamond (10 0)", "diamond (20 0)", "ring (0 10)", "met clover (10 10)", "ring faint (20 10)",
   ]
 }
+
+test "paging shows each solution once, and each plays through to every pair met" {
+  tab = open_studio("Ends\naabb")
+  var shown = List<Text>()
+  for number in 1..=8 {
+    expect tab.is_visible("Solution {number} of 8") and tab.is_visible("0 of 2 met")
+    shown.push(tab.texts(css(".move")).join(", ").replace("Fold the ", "").replace(" over", ""))
+    for _ in 0..2 { tab.click("Step forward") }
+    expect tab.is_visible("2 of 2 met")
+    tab.click("Next solution")
+  }
+
+  expect tab.is_visible("Solution 1 of 8")
+  expect shown == [
+    "left column, right column", "left column, left 2 columns",
+    "right column, left column", "right column, right 2 columns",
+    "left 3 columns, right column", "left 3 columns, left 2 columns",
+    "right 3 columns, left column", "right 3 columns, right 2 columns",
+  ]
+}
+
+test "a fold is acted out on the paper that the last one left, and scores the pair that meets" {
+  tab = open_studio("Sleeve\naab\nb..")
+  for _ in 0..2 { tab.click("Step forward") }
+  expect marks(tab, ".folding > .cutout") == ["ring (0 0)", "ring (10 0)", "diamond (20 0)"]
+  expect tab.count(css(".token.met .ring")) > 0 and tab.count(css(".token.met .diamond")) == 0
+}
+
+test "a flap's back, its edge and its stamp are drawn where it lands" {
+  // The first solution is right 1.
+  tab = open_studio("Corner\n....\n..aa")
+  tab.click("Step forward")
+  expect tab.attribute(css(".landed .drawing"), "viewBox") == "0 0 30 20"
+  expect tab.attribute(css(".landed .back"), "d") == "M20 0h10v10h-10zM20 10h10v10h-10z"
+  expect tab.attribute(css(".landed .edges"), "d") == "M20 0v10M20 10v10"
+  expect style_of(tab, ".stamp") == "--x:2 --y:1 --width:1 --height:1"
+}
