@@ -48,3 +48,15 @@ test "a dropped file is added below what's there, and one that isn't text is ref
   expect tab.value("Levels as text") == "Boat\naa\n\nKite\nb.b"
   expect tab.is_visible("photo.txt isn't a text file.")
 }
+
+test "whether to include the sample is saved" {
+  set_time_limit(120s)
+  tab = open_studio("Book\naa")
+  tab.click("Limit of 2 folds")
+  tab.click("Your levels")
+  tab.click("Include the sample batch")
+  tab.click("Save and solve")
+  tab.reload()
+  wait(1s)
+  expect tab.texts(css(".summary")) == ["354 distinct levels, with 127 duplicates folded in"]
+}

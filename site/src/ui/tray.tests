@@ -1,3 +1,4 @@
+import json
 import test_tabs { BrowserTab, css, wait }
 import ./fixture { marks, open_studio, style_of }
 
@@ -71,6 +72,41 @@ test "two tabs gather into one sequence" {
   second.click("Gather Half")
   wait(1s)
   expect gathered(first) == ["Half", "Ends"] and gathered(second) == ["Half", "Ends"]
+}
+
+test "Undo doesn't erase what another tab has gathered since" {
+  (first, second) = (open_studio(), open_studio())
+  first.click("Gather Ends")
+  first.click("Clear")
+  second.click("Gather Half")
+  first.click("Undo")
+  wait(1s)
+  expect gathered(first) == ["Half"] and gathered(second) == ["Half"]
+}
+
+test "a sequence keeps its order and its solutions when its levels leave the library" {
+  tab = open_studio("")
+  tab.store(:local, "sequence", json.encode("Sleeve\naab\nb..\n\nHalf\nabba\n"))
+  tab.reload()
+  wait(1s)
+  expect tab.texts(css(".grade")) == ["3.83", "1.66 ↓"]
+  tab.click("Show Half")
+  expect tab.texts(css(".move")) == ["Fold the left 2 columns over"]
+}
+
+test "a saved sequence that was damaged starts empty, and can be gathered again" {
+  tab = open_studio()
+  tab.store(:local, "sequence", json.encode("Half\nabb"))
+  tab.click("Gather Ends")
+  expect gathered(tab) == ["Ends"]
+}
+
+test "a gathered level that's filtered out still lists its duplicates" {
+  tab = open_studio()
+  tab.click("Gather Ends")
+  tab.click("1 fold")
+  tab.click("Show Ends")
+  expect tab.texts(css(".twins li")) == ["Ends again, turned right"]
 }
 
 test "the download has each level with its solution" {
