@@ -49,8 +49,13 @@ pub fn Profile.of(level: Level, limit: Limit) -> Profile? {
   if solutions.is_empty() { return none }
 
   openings = legal_folds(level.width, level.height)
+  prove every folds in solutions { folds.size > 0 and openings.has(folds[0]) }
   good_openings = openings.filter(fold => solutions.any(folds => folds.first() == fold))
   opening_count = openings.size
+
+  // There's a good opening, so the share that lead astray is less than a whole fold.
+  prove good_openings.has(solutions[0][0])
+  prove 0 <= 100 * (opening_count - good_openings.size) / opening_count < 100
   difficulty = 100 * solutions[0].size + 100 * (opening_count - good_openings.size) / opening_count
   required = Trick.all.filter(trick => solutions.all(folds => uses(level, folds, trick)))
   possible = Trick.all.filter(trick => solutions.any(folds => uses(level, folds, trick)))

@@ -23,7 +23,7 @@ spec fn are_different(entries: [Entry]) -> Bool {
 // An unsolved level takes more folds than the limit, so it's harder than any that's solved.
 fn rank(entry: Entry) -> Int { entry.profile?.difficulty else (100 * (entry.limit + 1)) }
 
-// A level never outranks one that takes more folds, so a rising sequence never gets shorter.
+// A solved level ranks below any that takes more folds, or that's unsolved.
 pub proof fn more_folds_rank_higher(easy: Entry, hard: Entry) {
   require easy.limit == hard.limit
   claim match (easy.profile, hard.profile) {
@@ -38,7 +38,7 @@ pub fn Sequence.new() -> Sequence { Sequence { entries: [] } }
 // Solves saved levels again, and keeps their order.
 pub fn Sequence.restore(drafts: [Draft], limit: Limit) -> Sequence {
   claim every entry in result.entries { entry.limit == limit }
-  claim if drafts.size <= max_length and has_no_twins(drafts) {
+  claim if drafts.size <= max_length and are_different_drafts(drafts) {
     result.entries.map(entry => entry.family.original) == drafts
   }
 
@@ -50,7 +50,7 @@ pub fn Sequence.restore(drafts: [Draft], limit: Limit) -> Sequence {
   sequence
 }
 
-spec fn has_no_twins(drafts: [Draft]) -> Bool {
+spec fn are_different_drafts(drafts: [Draft]) -> Bool {
   every i, a in drafts {
     every j, b in drafts { i == j or not are_twins(a.level, b.level) }
   }
@@ -65,6 +65,8 @@ pub fn Sequence.suggest(candidates: [Entry]) -> Sequence {
 
   // Duplicates would be passed over, but a library has none.
   claim if are_different(candidates) { result.entries.size == min(5, solved.size) }
+
+  // It has an easiest of them, and a hardest.
   claim if are_different(candidates) {
     every entry in solved {
       result.entries.any(easy => rank(easy) <= rank(entry))
@@ -75,6 +77,8 @@ pub fn Sequence.suggest(candidates: [Entry]) -> Sequence {
   var sequence = Sequence(), spare = candidates.filter(entry => entry.profile is not none)
   easiest = spare.map(rank).min() else return sequence
   hardest = spare.map(rank).max() else return sequence
+
+  // A hardest level stays spare until it's picked, so the last stair finds it if no other has.
   spec top = solved.max_by(rank)
   prove top is some(entry) and solved.has(entry) and rank(entry) == hardest
   for stair in 0..suggested_length {
@@ -115,6 +119,7 @@ spec fn are_new(picked: [Entry], spare: [Entry]) -> Bool {
   }
 }
 
+// Moves in the spare level whose difficulty is nearest to the target.
 fn Sequence.add_nearest(edit self, edit spare: List<Entry>, target: Int) {
   proved require not spare.is_empty() and not @is_full()
   spec is_new = are_new(old @entries, old spare)

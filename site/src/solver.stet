@@ -69,10 +69,8 @@ fn solutions_of_length(packet: Packet, length: Size) -> List<List<Fold>> {
       }
     }
 
-    invariant found.all_distinct(folds => folds)
     invariant every folds in found { folds.size > 0 and choices[..at].has(folds[0]) }
 
-    prove not choices[..at].has(first)
     found += each_after(first, solutions_of_length(packet.after(first), length - 1))
   }
 

@@ -56,11 +56,8 @@ pub proof fn twins_are_mutual(a: Level, b: Level) {
 // With the next lemma, this makes a level the twin of whatever quarter turns and mirrorings make of
 // it. Those two are written in level.stet, without the table above.
 pub proof fn turning_makes_a_twin(level: Level) {
-  claim are_twins(level, level.turned_right()) by {
-    prove Turn.clockwise.makes(level, level.turned_right())
-  }
-
-  claim are_twins(level, level.mirrored()) by { prove Turn.mirror.makes(level, level.mirrored()) }
+  claim are_twins(level, level.turned_right())
+  claim are_twins(level, level.mirrored())
 }
 
 pub proof fn twins_of_twins_are_twins(a: Level, b: Level, c: Level) {
@@ -87,6 +84,7 @@ proof fn turns_combine(first: Turn, second: Turn, a: Level, b: Level, c: Level) 
   }
 }
 
+// The one turn that does what `first` and then `second` do.
 spec fn combined(first: Turn, second: Turn) -> Turn {
   (flips_x, flips_y) = if second.swaps {
     (first.flips_y, first.flips_x)
