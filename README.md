@@ -25,21 +25,29 @@ The brief leaves the puzzle open, so these are this page's decisions.
 
 ## What's proved
 
-- **Duplicates appear once.** No two levels in the library are rotations or reflections of each other, and every level that was read is there in some orientation. (families.stet, library.stet)
+- **Duplicates appear once.** No two levels in the library are rotations or reflections of each other, however many times one is turned and mirrored. Every level that was read is there in some orientation, none is made up, and the distinct levels and the duplicates add up to the number read. (symmetry.stet, families.stet, library.stet)
 - **A trick is required exactly when all the shortest solutions use it,** and unused exactly when none does. So any solution that avoids a required trick is longer. (profile.stet)
-- **Every preview is a legal solution.** A level's list of solutions has all its shortest ones and nothing else, and its good openings are exactly their first folds. (solver.stet, profile.stet)
-- **A level is unsolved exactly when it has no solution within the limit.** It then has no tricks and no preview. (library.stet)
-- **A sequence never has a level twice,** in any orientation. A suggested or sorted one never falls in difficulty, and adding a level keeps it that way. (sequence.stet)
+- **Every solution that's offered for a preview is legal.** A level's list has each of its shortest solutions once, and nothing else, and a solution's steps are its folds in order. Its good openings are exactly their first folds, once each, out of two for each line of the grid. (solver.stet, profile.stet, tricks.stet)
+- **A level is unsolved exactly when it has no solution within the limit.** It then has no tricks and no solutions to preview. If the worker can't be loaded, the page solves the same levels with the same limit itself. (library.stet, ui/catalog.stet)
+- **A filter admits just the levels that its choices are true of,** and a choice's count is how many it would show if it were alone in its facet. Sorting by difficulty loses no level, and puts the unsolved ones last. (facets.stet)
+- **A level that takes more folds always counts as harder,** since a difficulty's whole part is its number of folds. (profile.stet, sequence.stet)
+- **A sequence never has a level twice,** in any orientation. A suggested or sorted one never falls in difficulty, and adding a level keeps it that way. Adding, removing, moving and sorting lose no other level. (sequence.stet)
+- **Suggest picks only solved levels from those that it's given.** If those have no duplicates, as in a library, it picks five, or all if there are fewer, including an easiest and a hardest. (sequence.stet)
+- **The advice in "Fold it yourself" is true.** An attempt is called solved exactly when it is, on course only if it begins a shortest solution, and hopeless only if no more folds could solve it. It may be hopeless for a while before it's called that. (outlook.stet)
+
+These are about the values that the rules return. They don't show that the page never panics, or that it passes a rule the right values and draws the answer.
 
 ## What's only tested
 
 The proofs rest on three definitions, and tests check that each means what it should.
 
 - What a fold does, and when marks meet. These are compared with a separate model of every layer of the paper, on which all the sample's solutions are also replayed.
-- What counts as a rotation or a reflection. That's checked against examples, and against separate code that turns levels. So is the fact that duplicates get the same labels.
-- What counts as each trick, which is checked by examples.
+- What counts as each trick. Each is defined again on those layers. The two are compared on random folds, on every way to fold five crowded sheets, and on all the sample's solutions.
+- That only rotations and reflections count as duplicates. That's checked on every 2 by 3 and 3 by 3 sheet of rings, with or without diamonds. That duplicates get the same labels is checked on random levels and on the sample.
 
-Also only tested are reading and writing levels, the difficulty figure, the count of solutions, the facets and their counts, which levels Suggest picks, the advice in "Fold it yourself", saving, and everything that's drawn. The fold's animation was checked by eye.
+Also only tested are reading and writing levels, the download, what the worker is given and sends back, a difficulty's decimals, the search by name, how Suggest spaces its middle levels, saving, and everything that's drawn or worded. The fold's animation was checked by eye. No test runs the page without a worker, since a test's always loads.
+
+A level's size, its one to four pairs, and that a fold made by hand fits the paper are checked at run time.
 
 On one machine the sample took under two seconds to open. Adding 600 random 6 by 6 levels at a limit of 5 made that about 12. The library is solved in a worker, at every visit.
 
