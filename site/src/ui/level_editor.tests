@@ -60,3 +60,21 @@ test "whether to include the sample is saved" {
   wait(1s)
   expect tab.texts(css(".summary")) == ["354 distinct levels, with 127 duplicates folded in"]
 }
+
+test "saving asks before it replaces what another tab saved while the editor was open" {
+  (tab, other) = (open_studio("Boat\naa"), open_studio("Boat\naa"))
+  tab.click("Your levels")
+  other.click("Your levels")
+  other.type("Levels as text", "Boat\naa\n\nKite\nb.b")
+  other.click("Save and solve")
+  tab.type("Levels as text", "Boat\naa\n\nCrane\nabba")
+  tab.click("Save and solve")
+  wait(1s)
+  expect other.texts(css(".tile .name")) == ["Boat", "Kite"]
+  tab.click("Keep editing")
+  expect tab.value("Levels as text") == "Boat\naa\n\nCrane\nabba"
+  tab.click("Save and solve")
+  tab.click("Replace")
+  wait(1s)
+  expect other.texts(css(".tile .name")) == ["Boat", "Crane"] and tab.count(css(".editor")) == 0
+}
