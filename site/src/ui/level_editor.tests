@@ -1,3 +1,4 @@
+import random
 import test_tabs { css, wait }
 import ./fixture { open_studio }
 
@@ -77,4 +78,40 @@ test "saving asks before it replaces what another tab saved while the editor was
   tab.click("Replace")
   wait(1s)
   expect other.texts(css(".tile .name")) == ["Boat", "Crane"] and tab.count(css(".editor")) == 0
+}
+
+// Two tabs only ever add levels, and she declines every question, so none may go missing.
+test "however two tabs take turns in the editor, no level that was saved is lost" {
+  set_time_limit(120s)
+  var rng = random.new(each(0..3)), saved: List<Text> = ["Boat"]
+  tabs = [open_studio("Boat\naa"), open_studio("Boat\naa")]
+
+  // Whether the other tab has saved since this one's editor was opened.
+  var is_behind = [false, false]
+  for turn in 0..14 {
+    at = rng.below(2)
+    tab = tabs[at]
+    if tab.count(css(".editor")) == 0 {
+      tab.click("Your levels")
+      is_behind[at] = false
+      continue
+    }
+
+    name = "Level {turn}."
+    tab.type("Levels as text", "{tab.value("Levels as text")}\n\n{name}\naa")
+    tab.click("Save and solve")
+    is_asked = tab.is_visible("Keep editing")
+    if is_asked {
+      tab.click("Keep editing")
+      tab.click("Cancel")
+      tab.click("Discard")
+    } else {
+      saved.push(name)
+      is_behind[1 - at] = true
+    }
+
+    stored = tab.stored(:local, "sources") else panic("nothing is saved")
+    expect saved.filter(earlier => not stored.contains(earlier)) == []
+    expect is_asked == is_behind[at]
+  }
 }
