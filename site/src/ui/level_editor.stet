@@ -17,7 +17,19 @@ fn reading_of(text: Str) -> Reading {
   :understood(read_drafts(text) catch mistake { return :mistaken(mistake) })
 }
 
+fn may_replace() -> Bool {
+  await dialog.confirm(
+    "Replace the levels that another tab has saved?",
+    detail: "To keep both, copy what you've added, cancel, and open “Your levels” again.",
+    accept: "Replace",
+    decline: "Keep editing",
+    is_destructive: true,
+  )
+}
+
 pub view LevelEditor(on.close) {
+  // What was saved when the editor opened. Another tab may save something else meanwhile.
+  var opened: Sources = catalog.sources
   var edited: Sources = catalog.sources
   var unreadable_file: Text? = none
   live reading = reading_of(@edited.own_text)
@@ -38,8 +50,7 @@ pub view LevelEditor(on.close) {
   action leave() {
     skip if running
 
-    is_unchanged = @edited == catalog.sources
-    if is_unchanged
+    if @edited == @opened
         or await dialog.confirm(
           "Discard your changes?",
           accept: "Discard",
@@ -49,9 +60,13 @@ pub view LevelEditor(on.close) {
     }
   }
 
-  fn save() {
-    catalog.set_sources(@edited)
-    on.close()
+  action save() {
+    skip if running
+
+    if catalog.sources == @opened or await may_replace() {
+      catalog.set_sources(@edited)
+      await on.close()
+    }
   }
 
   <dialog.AlertDialog class="editor" aria-label="Edit your levels" on.close={leave()}>

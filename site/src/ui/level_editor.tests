@@ -98,7 +98,7 @@ test "however two tabs take turns in the editor, no level that was saved is lost
     }
 
     name = "Level {turn}."
-    tab.type("Levels as text", "{tab.value("Levels as text")}\n\n{name}\naa")
+    tab.paste("Levels as text", "\n\n{name}\naa")
     tab.click("Save and solve")
     is_asked = tab.is_visible("Keep editing")
     if is_asked {
@@ -114,4 +114,15 @@ test "however two tabs take turns in the editor, no level that was saved is lost
     expect saved.filter(earlier => not stored.contains(earlier)) == []
     expect is_asked == is_behind[at]
   }
+}
+
+test "an editor that she hasn't changed closes at once, whatever another tab has saved" {
+  (tab, other) = (open_studio("Boat\naa"), open_studio("Boat\naa"))
+  tab.click("Your levels")
+  other.click("Your levels")
+  other.type("Levels as text", "Kite\nb.b")
+  other.click("Save and solve")
+  tab.click("Cancel")
+  wait(1s)
+  expect tab.count(css(".editor")) == 0 and tab.texts(css(".tile .name")) == ["Kite"]
 }
