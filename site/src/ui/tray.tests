@@ -170,3 +170,12 @@ test "a stair draws its level, and rises with its difficulty" {
   expect marks(tab, ".stair") == ["ring (0 0)", "ring (10 0)", "diamond (20 0)", "diamond (0 10)"]
   expect style_of(tab, ".stair") == "--rise:63%"
 }
+
+test "after a double click on Suggest, Undo brings back what she had gathered" {
+  tab = open_studio()
+  tab.click("Gather Checkers")
+  tab.double_click("Suggest")
+  wait(1s)
+  tab.click("Undo")
+  expect gathered(tab) == ["Checkers"]
+}
