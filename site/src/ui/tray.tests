@@ -1,5 +1,6 @@
 import json
-import test_tabs { BrowserTab, css, wait }
+import random
+import test_tabs { BrowserTab, becomes_true, css, wait }
 import ./fixture { marks, open_studio, style_of }
 
 with test_tabs
@@ -178,4 +179,24 @@ test "after a double click on Suggest, Undo brings back what she had gathered" {
   wait(1s)
   tab.click("Undo")
   expect gathered(tab) == ["Checkers"]
+}
+
+test "Undo is offered until the sequence next changes, and brings back what was replaced" {
+  set_time_limit(120s)
+  var rng = random.new(each(0..3)), replaced = List<Text>()
+  tab = open_studio()
+  presses: List<Text> = ["Suggest", "Suggest", "Clear", "Gather Checkers", "Tuck required", "Undo"]
+  for _ in 0..25 {
+    press = presses[rng.below(presses.size)]
+    if not tab.is_visible(press) or tab.is_disabled(press) { continue }
+
+    before = gathered(tab)
+    tab.click(press)
+    if press == "Undo" { expect gathered(tab) == replaced }
+    if gathered(tab) != before {
+      replaced = if press == "Suggest" or press == "Clear" { before } else { [] }
+    }
+
+    expect becomes_true(1s, () => tab.is_visible("Undo") == not replaced.is_empty())
+  }
 }
