@@ -39,7 +39,9 @@ pub fn clear() { start_over(Sequence(), "Your sequence was cleared.") }
 fn start_over(replacement: Sequence, notice: Str) {
   earlier = copy @saved.value
   save(replacement)
-  if not earlier.is_empty() { offer_undo(notice, earlier, @saved.value) }
+  if not earlier.is_empty() and @saved.value != earlier {
+    offer_undo(notice, earlier, @saved.value)
+  }
 }
 
 action offer_undo(notice: Text, earlier: Text, later: Text) {
@@ -55,9 +57,12 @@ fn change(make_change: fn(edit Sequence)) {
   save(changed)
 }
 
+// Only a real change ends the offer to undo the one before it.
 fn save(changed: Sequence) {
+  text = changed.entries.map(entry => write_draft(entry.family.original)).join("\n")
+  if text == @saved.value { return }
   offer_undo.stop()
-  @saved.set(changed.entries.map(entry => write_draft(entry.family.original)).join("\n"))
+  @saved.set(text)
 }
 
 // The file can be opened again under “Your levels”, since its notes are comments.
