@@ -126,3 +126,18 @@ test "an editor that she hasn't changed closes at once, whatever another tab has
   wait(1s)
   expect tab.count(css(".editor")) == 0 and tab.texts(css(".tile .name")) == ["Kite"]
 }
+
+test "a reload asks first, but only while there are changes that aren't saved" {
+  tab = open_studio("")
+  tab.click("Your levels")
+  tab.type("Levels as text", "Boat\naa")
+  tab.click("Save and solve")
+  tab.click("Your levels")
+  tab.reload()
+  expect tab.browser_messages() == []
+
+  tab.click("Your levels")
+  tab.type("Levels as text", "Kite\nb.b")
+  tab.reload()
+  expect tab.browser_messages() == ["Leave site?"]
+}
