@@ -1,4 +1,5 @@
 // The dialog where a designer types, pastes or opens her own levels.
+import router
 import uploads
 import extra/code_view
 import widgets/dialog
@@ -33,6 +34,13 @@ pub view LevelEditor(on.close) {
   var edited: Sources = catalog.sources
   var unreadable_file: Text? = none
   live reading = reading_of(@edited.own_text)
+  live has_changes = @edited != @opened
+
+  task guard_changes {
+    run while @has_changes
+
+    await router.ask_before_leaving("Discard your changes?")
+  }
 
   action open_files(files: List<File>) {
     queue if running
@@ -50,7 +58,7 @@ pub view LevelEditor(on.close) {
   action leave() {
     skip if running
 
-    if @edited == @opened
+    if not @has_changes
         or await dialog.confirm(
           "Discard your changes?",
           accept: "Discard",
