@@ -141,3 +141,15 @@ test "a reload asks first, but only while there are changes that aren't saved" {
   tab.reload()
   expect tab.browser_messages() == ["Leave site?"]
 }
+
+// 鶴 and its one row, as a Japanese editor saves them in Shift JIS.
+const shift_jis_level: List<u8> = [0x92, 0xDF, 10, 97, 97]
+
+test "when two files can't be read, both are named" {
+  tab = open_studio("")
+  tab.click("Your levels")
+  for name in ["one.txt", "two.txt"] { tab.add_file(name, "text/plain", shift_jis_level) }
+  tab.drop_files(css(".drop-zone"), ["one.txt", "two.txt"])
+  wait(1s)
+  expect tab.has_text(css(".editor"), "one.txt") and tab.has_text(css(".editor"), "two.txt")
+}
