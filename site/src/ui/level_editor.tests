@@ -153,3 +153,24 @@ test "when two files can't be read, both are named" {
   wait(1s)
   expect tab.has_text(css(".editor"), "one.txt") and tab.has_text(css(".editor"), "two.txt")
 }
+
+test "each file that she opens is either added or named as left out" {
+  set_time_limit(120s)
+  tab = open_studio("")
+  tab.click("Your levels")
+
+  // Each round is another choice of which of three files can be read.
+  for round in 0..8 {
+    names = List.filled_by(3, i => "batch-{round}-{i}.txt")
+    is_readable = List.filled_by(3, i => (round >> i) % 2 == 1)
+    for i, name in names {
+      content = if is_readable[i] { concat(["From {name}\naa"]) } else { shift_jis_level }
+      tab.add_file(name, "text/plain", content)
+    }
+
+    tab.drop_files(css(".drop-zone"), names.map(name => name[..]))
+    wait(1s)
+    expect names.map(name => tab.value("Levels as text").contains(name)) == is_readable
+    expect names.map(name => not tab.has_text(css(".editor [role=alert]"), name)) == is_readable
+  }
+}
