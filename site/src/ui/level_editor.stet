@@ -32,7 +32,7 @@ pub view LevelEditor(on.close) {
   // What was saved when the editor opened. Another tab may save something else meanwhile.
   var opened: Sources = catalog.sources
   var edited: Sources = catalog.sources
-  var unreadable_file: Text? = none
+  var unreadable_files = List<Text>()
   live reading = reading_of(@edited.own_text)
   live has_changes = @edited != @opened
 
@@ -45,12 +45,12 @@ pub view LevelEditor(on.close) {
   action open_files(files: List<File>) {
     queue if running
 
-    @unreadable_file = none
+    @unreadable_files = []
     for file in files {
       if await Files.read_text(file) is some(text) {
         @edited.own_text = "{@edited.own_text.trim()}\n\n{text}".trim()
       } else {
-        @unreadable_file = Files.name(file)
+        @unreadable_files.push(Files.name(file))
       }
     }
   }
@@ -94,8 +94,10 @@ pub view LevelEditor(on.close) {
       </uploads.FileButton>
       <span class="muted">" or drop one here"</span>
     </uploads.DropZone>
-    if @unreadable_file is some(name) {
-      <p class="danger" role="alert">"{name} isn't a text file."</p>
+    if not @unreadable_files.is_empty() {
+      <p class="danger" role="alert">
+        "Only text that's saved as UTF-8 can be added. Left out: {@unreadable_files.join(", ")}"
+      </p>
     }
     <label>
       <input type="checkbox" checked={edit @edited.includes_sample}/>"Include the sample batch"

@@ -47,7 +47,7 @@ test "a dropped file is added below what's there, and one that isn't text is ref
   tab.drop_files(css(".drop-zone"), ["photo.txt", "more.txt"])
   wait(1s)
   expect tab.value("Levels as text") == "Boat\naa\n\nKite\nb.b"
-  expect tab.is_visible("photo.txt isn't a text file.")
+  expect tab.is_visible("Only text that's saved as UTF-8 can be added. Left out: photo.txt")
 }
 
 test "whether to include the sample is saved" {
@@ -171,6 +171,7 @@ test "each file that she opens is either added or named as left out" {
     tab.drop_files(css(".drop-zone"), names.map(name => name[..]))
     wait(1s)
     expect names.map(name => tab.value("Levels as text").contains(name)) == is_readable
-    expect names.map(name => not tab.has_text(css(".editor [role=alert]"), name)) == is_readable
+    expect names.map(name => tab.count(css(".editor [role=alert]"), showing: name) == 0)
+      == is_readable
   }
 }
