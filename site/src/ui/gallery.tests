@@ -118,3 +118,8 @@ test "a level that takes five folds is solved only at the highest limit" {
   tab.click("5 folds")
   expect names(tab) == ["Ume"]
 }
+
+test "a long name stays in its own tile, and so does the difficulty beside it" {
+  tab = open_studio("batch_2027_01_seed_000123\naa\n\nHalf\nabba")
+  expect not tab.overflows_horizontally(css(".tile"))
+}
