@@ -1,4 +1,4 @@
-import test_tabs { css, open_tab, wait }
+import test_tabs { BrowserTab, becomes_true, css, open_tab, wait }
 import ./ui/fixture { open_studio }
 
 with test_tabs
@@ -45,4 +45,28 @@ test "on a phone, the facets and the level open in drawers, and nothing overflow
 test "no run of clicks and keys makes the page panic" {
   set_time_limit(120s)
   open_studio().run_random_steps(150)
+}
+
+test "no name is too long for the places that show it" {
+  name = each("seed_000123_", "折り鶴", "Crane and boat ").repeat(8).trim()
+  tab = open_studio("{name}\naa.\n\n{name} again\n.aa")
+  tab.resize(each(1440, 360), 900)
+  tab.click("Suggest")
+  expect overflowing(tab, ["html", ".tile", ".stair"]) == []
+
+  tab.click("Your levels")
+  tab.paste("Levels as text", "\n\n{name}")
+  tab.add_file(name, "text/plain", [255])
+  tab.drop_files(css(".drop-zone"), [name])
+  expect becomes_true(1s, () => tab.count(css(".editor .danger")) == 2)
+  expect overflowing(tab, [".editor"]) == []
+  tab.click("Cancel")
+  tab.click("Discard")
+
+  tab.click(css(".tile .name"))
+  expect overflowing(tab, [".details, .drawer", ".twins"]) == []
+}
+
+fn overflowing(tab: BrowserTab, places: List<Text>) -> List<Text> {
+  places.filter(place => tab.overflows_horizontally(css(place)))
 }
