@@ -10,5 +10,6 @@ li { display: flex; align-items: center; gap: 0.1rem 0.5rem; margin: 0; }
 .openings { display: flex; flex-wrap: wrap; gap: 0.3rem; }
 .openings button { text-transform: capitalize; }
 
+.twins { overflow-wrap: anywhere; }
 .twin { --square: 10px; display: grid; flex: none; place-items: center; width: 64px; }
 .twin :global(.drawing) { box-shadow: 0 1px 3px #0005; }

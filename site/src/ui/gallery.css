@@ -51,7 +51,7 @@
 }
 
 .title { display: flex; align-items: baseline; justify-content: space-between; gap: 0.5rem; }
-.name { overflow: hidden; font-weight: 600; text-overflow: ellipsis; white-space: nowrap; }
+.name { flex: 0 1 auto; min-width: 0; overflow: hidden; font-weight: 600; text-overflow: ellipsis; white-space: nowrap; }
 
 /* The name is the tile's button, and it's stretched over the whole tile. */
 .name { position: static; display: block; width: auto; background: none; }

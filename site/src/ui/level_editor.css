@@ -14,3 +14,6 @@
 }
 
 .findings :global(.drawing) { box-shadow: 0 1px 3px #0006; }
+
+/* A complaint quotes a name, which may be long and have no spaces. */
+.danger { overflow-wrap: anywhere; }
