@@ -200,3 +200,13 @@ test "Undo is offered until the sequence next changes, and brings back what was 
     expect becomes_true(1s, () => tab.is_visible("Undo") == not replaced.is_empty())
   }
 }
+
+test "levels that are unsolved aren't said to run from easiest to hardest" {
+  // Within 2 folds nothing tells these apart, but Blanket is the harder.
+  tab = open_studio()
+  tab.click("Limit of 2 folds")
+  wait(1s)
+  for name in ["Blanket", "Sleeve", "Half"] { tab.click("Gather {name}") }
+  expect gathered(tab) == ["Half", "Blanket", "Sleeve"]
+  expect tab.texts(css(".trend")) == ["3 levels, with 2 unsolved"]
+}
