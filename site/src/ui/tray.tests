@@ -210,3 +210,22 @@ test "levels that are unsolved aren't said to run from easiest to hardest" {
   expect gathered(tab) == ["Half", "Blanket", "Sleeve"]
   expect tab.texts(css(".trend")) == ["3 levels, with 2 unsolved"]
 }
+
+test "an order that's called easiest to hardest still is when the limit is raised" {
+  set_time_limit(120s)
+  names: List<Text> = ["Half", "Ends", "Sleeve", "Blanket", "Checkers"]
+  first = each(names)
+  tab = open_studio()
+  tab.click("Gather {first}")
+  for second in names {
+    if second == first { continue }
+    tab.click("Limit of 2 folds")
+    wait(1s)
+    tab.click("Gather {second}")
+    is_promised = tab.has_text(css(".trend"), "easiest to hardest")
+    tab.click("Limit of 5 folds")
+    wait(1s)
+    expect not (is_promised and tab.is_visible("Sort it"))
+    tab.click("Take out {second}")
+  }
+}
