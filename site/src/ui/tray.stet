@@ -36,12 +36,17 @@ pub view Tray() {
 }
 
 view Summary(count: Int) {
+  unsolved = gathering.sequence.entries.count(entry => entry.profile is none)
+
   <div class="about">
     <h2>"Your sequence"</h2>
     <p class="trend" role="status">
       if not gathering.sequence.is_rising() {
         <span class="warning">"The difficulty dips. "</span>
         <button class="link" on.click={gathering.sort()}>"Sort it"</button>
+      } else if count > 1 and unsolved > 0 {
+        // Nobody knows how hard those are, so the order isn't vouched for.
+        "{count} levels, with {unsolved} unsolved"
       } else if count > 1 {
         "{count} levels, from easiest to hardest"
       } else {
