@@ -33,6 +33,13 @@ pub proof fn more_folds_rank_higher(easy: Entry, hard: Entry) {
   }
 }
 
+// The claims below are worded by `rank`, so this ties it to the difficulties that the page shows.
+pub proof fn rank_follows_difficulty(a: Entry, b: Entry) {
+  claim if a.profile is some(first) and b.profile is some(second) {
+    (rank(a) < rank(b)) == (first.difficulty < second.difficulty)
+  }
+}
+
 pub fn Sequence.new() -> Sequence { Sequence { entries: [] } }
 
 // Solves saved levels again, and keeps their order.
