@@ -10,7 +10,15 @@ A level library for a puzzle about folding paper until matching ink marks meet. 
 2. **Look at it.** Play any of its shortest solutions, or fold it yourself. An optional trick comes with a solution that does without it.
 3. **Gather a sequence** of up to eight with +, or press Suggest. Levels go in by difficulty. You can drag them, and a dip is pointed out. Download writes them out with their solutions.
 
-The page opens on a generated sample of 480 levels, of which 353 are distinct. Type, paste or open your own under "Your levels". Those, the limit and the sequence are saved in the browser.
+The page opens on a generated sample of 480 levels, of which 353 are distinct. Type, paste or open your own under "Your levels". Those, the limit and the sequence are saved in the browser. The editor asks before it discards what you've typed, or replaces what another tab has saved. Files have to be UTF-8, and a line that begins with # is a comment.
+
+## Questions for the owner
+
+1. **Is it a Cover-up when a matched pair rides on the flap, and is laid face down on other paper?** Today it isn't, and 50 of the sample's levels require a Cover-up within 4 folds. If it were, 199 would.
+2. **Are two levels duplicates if only their inks differ?** Today they aren't, though they play the same. The sample has 13 such pairs, such as Ume 2 and Tsuki 17, and a sequence can have both.
+3. **Should a gathered level follow an edit to it?** Today the sequence keeps its own copy. If she gathers Boat and then redraws it, the tray and the download still have the old Boat.
+4. **Is one Undo, for ten seconds, enough?** After two different suggestions, or Clear and then Suggest, what she had gathered by hand can't be brought back.
+5. **What do the studio's files look like?** Shift JIS is refused. So is a level that's named "#12", or only with dots and the letters a to d. Two mistakes pass without a word: a row such as `#..#` is skipped as a comment, and if a level has no name and a typo in its top row, that row becomes its name.
 
 ## The puzzle
 
@@ -31,7 +39,7 @@ The brief leaves the puzzle open, so these are this page's decisions.
 - **A level is unsolved exactly when it has no solution within the limit.** It then has no tricks and no solutions to preview. If the worker can't be loaded, the page solves the same levels with the same limit itself. (library.stet, ui/catalog.stet)
 - **A filter admits just the levels that its choices are true of,** and a choice's count is how many it would show if it were alone in its facet. Sorting by difficulty loses no level, and puts the unsolved ones last. (facets.stet)
 - **A level that takes more folds always counts as harder,** since a difficulty's whole part is its number of folds. (profile.stet, sequence.stet)
-- **A sequence never has a level twice,** in any orientation. A suggested or sorted one never falls in difficulty, and adding a level keeps it that way. Adding, removing, moving and sorting lose no other level. (sequence.stet)
+- **A sequence never has a level twice,** in any orientation. A suggested or sorted one never falls in difficulty, and adding a level keeps it that way. Unsolved levels count as hardest, in no order among themselves. Adding, removing, moving and sorting lose no other level. (sequence.stet)
 - **Suggest picks only solved levels from those that it's given.** If those have no duplicates, as in a library, it picks five, or all if there are fewer, including an easiest and a hardest. (sequence.stet)
 - **The advice in "Fold it yourself" is true.** An attempt is called solved exactly when it is, on course only if it begins a shortest solution, and hopeless only if no more folds could solve it. It may be hopeless for a while before it's called that. (outlook.stet)
 
@@ -45,7 +53,7 @@ The proofs rest on three definitions, and tests check that each means what it sh
 - What counts as each trick. Each is defined again on those layers. The two are compared on random folds, on every way to fold five crowded sheets, and on all the sample's solutions.
 - That only rotations and reflections count as duplicates. That's checked on every 2 by 3 and 3 by 3 sheet of rings, with or without diamonds. That duplicates get the same labels is checked on random levels and on the sample.
 
-Also only tested are reading and writing levels, the download, what the worker is given and sends back, a difficulty's decimals, the search by name, how Suggest spaces its middle levels, saving, and everything that's drawn or worded. The fold's animation was checked by eye. No test runs the page without a worker, since a test's always loads.
+Also only tested are reading and writing levels, the download, what the worker is given and sends back, a difficulty's decimals, the search by name, how Suggest spaces its middle levels, saving, and everything that's drawn or worded. The fold's animation was checked by eye. No test runs the page without a worker, since a test's always loads, but that was tried by hand.
 
 A level's size, its one to four pairs, and that a fold made by hand fits the paper are checked at run time.
 
