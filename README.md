@@ -10,26 +10,26 @@ A level library for a puzzle about folding paper until matching ink marks meet. 
 2. **Look at it.** Play any of its shortest solutions, or fold it yourself. An optional trick comes with a solution that does without it.
 3. **Gather a sequence** of up to eight with +, or press Suggest. Levels go in by difficulty. You can drag them, and a dip is pointed out. Download writes them out with their solutions.
 
-The page opens on a generated sample of 480 levels, of which 353 are distinct. Type, paste or open your own under "Your levels". Those, the limit and the sequence are saved in the browser. The editor asks before it discards what you've typed, or replaces what another tab has saved. Files have to be UTF-8, and a line that begins with # is a comment.
+The page opens on a generated sample of 480 levels, of which 353 are distinct. Type, paste or open your own under "Your levels". Those, the limit and the sequence are saved in the browser. The editor asks before it discards what you've typed, or replaces what another tab has saved.
+
+Files are UTF-8, and a line that begins with # is a comment. A name can't look like a row, so it needs something besides dots and the letters a to d.
 
 ## Questions for the owner
 
-1. **Is it a Cover-up when a matched pair rides on the flap, and is laid face down on other paper?** Today it isn't, and 50 of the sample's levels require a Cover-up within 4 folds. If it were, 199 would.
-2. **Are two levels duplicates if only their inks differ?** Today they aren't, though they play the same. The sample has 13 such pairs, such as Ume 2 and Tsuki 17, and a sequence can have both.
-3. **Should a gathered level follow an edit to it?** Today the sequence keeps its own copy. If she gathers Boat and then redraws it, the tray and the download still have the old Boat.
-4. **Is one Undo, for ten seconds, enough?** After two different suggestions, or Clear and then Suggest, what she had gathered by hand can't be brought back.
-5. **What do the studio's files look like?** Shift JIS is refused. So is a level that's named "#12", or only with dots and the letters a to d. Two mistakes pass without a word: a row such as `#..#` is skipped as a comment, and if a level has no name and a typo in its top row, that row becomes its name.
+1. **Should a gathered level follow an edit to it?** Today the sequence keeps its own copy. If she gathers Boat and then redraws it, the tray and the download still have the old Boat.
+2. **Is one Undo, for ten seconds, enough?** After two different suggestions, or Clear and then Suggest, what she had gathered by hand can't be brought back.
+3. **What should a slip in a level's text do?** Two mistakes pass without a word: a row such as `#..#` is skipped as a comment, and if a level has no name and a typo in its top row, that row becomes its name.
 
 ## The puzzle
 
-The brief leaves the puzzle open, so these are this page's decisions.
+The brief leaves the puzzle open. These are its rules.
 
 - A sheet is up to 6 by 6 squares, with up to four pairs of marks. Ink soaks through, so a mark is on both faces.
 - A fold lifts every layer on one side of a line, and lays it over the other side. The two ways to fold a line are different folds.
 - Two marks **meet** when they're pressed together with no paper between them. A level is solved when every pair has met.
 - A **good opening** begins a shortest solution. A **difficulty** of 3.75 means 3 folds, and that 75% of the openings aren't good. It's a rough guide, and hasn't been tried on players.
-- A **Cover-up** brings a flap down on a pair that has already met. "How it works" defines the other five tricks.
-- Duplicates are rotations and reflections. A level with its inks swapped is a different level.
+- A **Cover-up** brings a flap down on a pair that has already met. A matched pair that rides on the flap isn't one. "How it works" defines the other five tricks.
+- Only rotations and reflections are duplicates. Levels that differ in their inks are both listed.
 
 ## What's proved
 
