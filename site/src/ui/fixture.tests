@@ -45,6 +45,13 @@ pub fn open_studio(text: Str = levels) -> BrowserTab {
   tab
 }
 
+// Replaces her levels in the editor, and doesn't wait for them to be solved.
+pub fn save_levels(tab: BrowserTab, text: Str) {
+  tab.click("Your levels")
+  tab.type("Levels as text", text)
+  tab.click("Save and solve")
+}
+
 // The marks of the drawing inside an element, each as its classes and its place.
 pub fn marks(tab: BrowserTab, within: Str) -> List<Text> {
   List.filled_by(tab.count(css("{within} .blot")), i => {
