@@ -39,10 +39,15 @@ const levels = """
 pub fn open_studio(text: Str = levels) -> BrowserTab {
   tab = open_blank_tab()
   tab.resize(1440, 900)
-  tab.store(:local, "sources", json.encode(Sources { own_text: text, includes_sample: false }))
+  store_levels(tab, text)
   tab.visit("/")
   wait(100ms)
   tab
+}
+
+// An open page takes this for another tab's save.
+pub fn store_levels(tab: BrowserTab, text: Str, includes_sample: Bool = false) {
+  tab.store(:local, "sources", json.encode(Sources { own_text: text, includes_sample }))
 }
 
 // Replaces her levels in the editor, and doesn't wait for them to be solved.

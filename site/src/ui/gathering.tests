@@ -1,5 +1,10 @@
+import json
+import random
 import test_tabs { BrowserTab, css, wait }
-import ./fixture { open_studio, save_levels }
+import ../helpers { sheet }
+import ../level { Draft }
+import ../sample { sample_batch }
+import ./fixture { open_studio, save_levels, store_levels }
 
 with test_tabs
 
@@ -59,4 +64,60 @@ test "the mark goes by the sheet in any orientation, and not by a name or a sear
   save_levels(tab, "Ship\nabba\n\nRaft\nbbaa")
   wait(1s)
   expect stairs(tab) == ["Boat 2.33"]
+}
+
+// Whether each gathered level is marked, in the tray and in a download.
+fn marked(tab: BrowserTab) -> (List<Bool>, List<Bool>) {
+  tab.click("Download")
+  file = tab.downloads().last() else panic("nothing was downloaded")
+  (
+    stairs(tab).map(stair => stair.ends_with("Not in the library")),
+    file.text().split_text("\n\n").list().map(part => part.contains("\n# Not in the library\n")),
+  )
+}
+
+test "however her levels change, just the gathered sheets that have gone are marked" {
+  set_time_limit(120s)
+  var rng = random.new(each(0..3))
+
+  // The last two differ only in their inks, so neither stands in for the other.
+  sheets = ["aab/b..", "aa.", "bb."].map(rows => sheet(rows))
+  originals = List.filled_by(3, i => Draft { name: "Level {i}", level: sheets[i] })
+  tab = open_studio(originals.map(write_draft).join("\n"))
+  tab.store(:local, "sequence", json.encode(originals.map(write_draft).join("\n")))
+  for _ in 0..4 {
+    is_gone = List.filled_by(3, _ => rng.chance(0.5))
+    var text = ""
+    for i, level in sheets {
+      kept = Draft { name: "Level {rng.below(3)}", level: level.orientations()[rng.below(8)] }
+      if not is_gone[i] { text.add("{write_draft(kept)}\n") }
+    }
+
+    store_levels(tab, text)
+    tab.type("Find by name", ["", "zzz", "1"][rng.below(3)])
+    if rng.chance(0.3) { tab.reload() }
+
+    // A new limit has the library solved again, which may neither add a mark nor hold one back.
+    tab.click("Limit of {2 + rng.below(4)} folds")
+    expect marked(tab) == (is_gone, is_gone)
+    wait(1s)
+    expect marked(tab) == (is_gone, is_gone)
+    for i, draft in originals {
+      tab.click("Show {draft.name}")
+      expect (tab.count(css(".details .missing")) == 1) == is_gone[i]
+    }
+  }
+}
+
+test "a level of the sample is marked once the sample is left out, and not while it's solved" {
+  set_time_limit(120s)
+  tab = open_studio("")
+  tab.click("Limit of 2 folds")
+  tab.store(:local, "sequence", json.encode(write_draft(sample_batch[0])))
+  store_levels(tab, "", includes_sample: true)
+  tab.reload()
+  expect tab.texts(css(".summary")) == ["Solving every level within 2 folds…"]
+  expect marked(tab) == ([false], [false])
+  store_levels(tab, "")
+  expect marked(tab) == ([true], [true])
 }
