@@ -14,11 +14,14 @@ The page opens on a generated sample of 480 levels, of which 353 are distinct. T
 
 Files are UTF-8, and a line that begins with # is a comment. A name can't look like a row, so it needs something besides dots and the letters a to d.
 
+## Keeping her work
+
+- **The sequence keeps its own copy of each level.** One is marked "Not in the library" exactly when the library has no rotation or reflection of its sheet, itself included. The mark is in the tray, in its details, and first among its notes in the download. Names, filters and searches play no part, and it doesn't wait for the library to be solved.
+
 ## Questions for the owner
 
-1. **Should a gathered level follow an edit to it?** Today the sequence keeps its own copy. If she gathers Boat and then redraws it, the tray and the download still have the old Boat.
-2. **Is one Undo, for ten seconds, enough?** After two different suggestions, or Clear and then Suggest, what she had gathered by hand can't be brought back.
-3. **What should a slip in a level's text do?** Two mistakes pass without a word: a row such as `#..#` is skipped as a comment, and if a level has no name and a typo in its top row, that row becomes its name.
+1. **Is one Undo, for ten seconds, enough?** After two different suggestions, or Clear and then Suggest, what she had gathered by hand can't be brought back.
+2. **What should a slip in a level's text do?** Two mistakes pass without a word: a row such as `#..#` is skipped as a comment, and if a level has no name and a typo in its top row, that row becomes its name.
 
 ## The puzzle
 
@@ -40,6 +43,7 @@ The brief leaves the puzzle open. These are its rules.
 - **A filter admits just the levels that its choices are true of,** and a choice's count is how many it would show if it were alone in its facet. Sorting by difficulty loses no level, and puts the unsolved ones last. (facets.stet)
 - **A level that takes more folds always counts as harder,** since a difficulty's whole part is its number of folds. (profile.stet, sequence.stet)
 - **A sequence never has a level twice,** in any orientation. A suggested or sorted one never falls in difficulty, and adding a level keeps it that way. Unsolved levels count as hardest, in no order among themselves. Adding, removing, moving and sorting lose no other level. (sequence.stet)
+- **A sheet is called missing exactly when the library doesn't have it in any orientation,** though that's worked out from the levels before they're solved. (library.stet)
 - **Suggest picks only solved levels from those that it's given.** If those have no duplicates, as in a library, it picks five, or all if there are fewer, including an easiest and a hardest. (sequence.stet)
 - **The advice in "Fold it yourself" is true.** An attempt is called solved exactly when it is, on course only if it begins a shortest solution, and hopeless only if no more folds could solve it. It may be hopeless for a while before it's called that. (outlook.stet)
 

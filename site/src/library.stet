@@ -3,7 +3,7 @@ import ./families { Family, families }
 import ./level { Draft, Level }
 import ./profile { Profile }
 import ./solver { Limit, is_beyond }
-import ./symmetry { are_twins }
+import ./symmetry { are_twins, turn_between, twins_of_twins_are_twins }
 
 pub type Entry {
   pub readonly family: Family,
@@ -43,3 +43,24 @@ pub fn Library.new(drafts: [Draft], limit: Limit) -> Library {
 }
 
 pub fn Library.duplicate_count(self) -> Int { @entries.sum(entry => entry.family.twins.size) }
+
+// Whether a batch's library lacks this sheet. That's known before the library has been solved.
+pub fn lacks(drafts: [Draft], level: Level) -> Bool {
+  drafts.all(draft => turn_between(draft.level, level) is none)
+}
+
+pub proof fn lacks_agrees_with_the_library(drafts: [Draft], level: Level, limit: Limit) {
+  claim if Library(drafts, limit) returns library {
+    lacks(drafts, level) == every entry in library.entries { not are_twins(entry.level(), level) }
+  }
+
+  prove every draft in drafts {
+    every other: Level {
+      if are_twins(other, draft.level) and are_twins(draft.level, level) { are_twins(other, level) }
+    }
+  } by {
+    if are_twins(other, draft.level) and are_twins(draft.level, level) {
+      twins_of_twins_are_twins(other, draft.level, level)
+    }
+  }
+}

@@ -20,6 +20,9 @@ live saved_limit = storage.slot<Limit>("fold-limit", usual_limit)
 pub live sources = @saved_sources.value
 pub live limit = @saved_limit.value
 
+// The levels that the library has, or will have once it's solved.
+pub live batch = @sources.drafts()
+
 // While a new library is being solved, this is still the last one, with its own limit.
 pub var library = Library([], @limit)
 pub var is_solving = true
@@ -28,7 +31,7 @@ task solve {
   restart on @limit, @sources
 
   @is_solving = true
-  @library = await solved_library(@sources.drafts(), @limit)
+  @library = await solved_library(@batch, @limit)
   @is_solving = false
 }
 

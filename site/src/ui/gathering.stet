@@ -3,18 +3,21 @@ import browser
 import storage
 import widgets/toasts
 import ../level { Level }
-import ../library { Entry }
+import ../library { Entry, lacks }
 import ../notation { read_drafts, write_draft }
 import ../sequence { Sequence, max_length }
 import ../tricks { Trick }
 import ./catalog
-import ./wording { fold_text, verdict }
+import ./wording { fold_text, missing_mark, verdict }
 
 // The levels themselves are saved, so a sequence outlasts any change to the library.
 live saved = storage.slot("sequence", "")
 live drafts = read_drafts(@saved.value) catch _ { [] }
 
 pub live sequence = Sequence.restore(@drafts, catalog.library.limit)
+
+// Whether this is a gathered level whose sheet has left the library.
+pub fn is_missing(level: Level) -> Bool { @sequence.has(level) and lacks(catalog.batch, level) }
 
 pub fn toggle(entry: Entry) {
   if @sequence.has(entry.level()) {
@@ -73,7 +76,9 @@ pub fn download() {
 }
 
 fn notes(entry: Entry) -> Text {
-  var text = "# {verdict(entry)}\n"
+  var text = ""
+  if is_missing(entry.level()) { text.add("# {missing_mark}\n") }
+  text.add("# {verdict(entry)}\n")
   profile = entry.profile else return text
   for trick in Trick.all {
     if profile.need(trick) == :required { text.add("# Requires: {trick.label}\n") }

@@ -9,7 +9,7 @@ import ./gathering
 import ./playtest { Playtest }
 import ./preview { Preview }
 import ./stage { Stage }
-import ./wording { difficulty_text, folds_text, verdict }
+import ./wording { difficulty_text, folds_text, missing_mark, verdict }
 
 table Mode | label: Str {
   watching | "Solutions"
@@ -58,6 +58,7 @@ view Heading(entry: Entry) {
         {verdict(entry)}
         if entry.profile is some(profile) { " · difficulty {difficulty_text(profile.difficulty)}" }
       </p>
+      if gathering.is_missing(entry.level()) { <p class="missing badge warning">{missing_mark}</p> }
     </hgroup>
     <button class="small" on.click={gathering.toggle(entry)}>
       if gathering.sequence.has(entry.level()) {

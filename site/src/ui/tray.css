@@ -25,10 +25,10 @@ h2 { margin: 0; font-size: 1rem; }
 }
 
 .tray .run { flex-wrap: nowrap; gap: 4px; overflow-x: auto; padding: 0.5rem 0.75rem 0.3rem; }
-.tray .run :global(li) { position: relative; flex: none; gap: 0; padding: 0; border: 0; background: none; box-shadow: none; }
+.tray .run :global(li) { position: relative; flex: none; align-items: start; gap: 0; padding: 0; border: 0; background: none; box-shadow: none; }
 
-/* The grip sits in a corner, so that the stairs stand side by side. */
-.tray .run :global(li > button:first-child) { position: absolute; bottom: -4px; left: -2px; width: 24px; height: 24px; min-height: 0; padding: 3px 6px; scale: 0.75; }
+/* The grip sits beside the difficulty, so that the stairs stand side by side. */
+.tray .run :global(li > button:first-child) { position: absolute; top: calc(48px + 1.95rem); left: -2px; width: 24px; height: 24px; min-height: 0; padding: 3px 6px; scale: 0.75; }
 
 .stair { --square: 8px; width: 85px; font-size: 0.75rem; line-height: 1.3; text-align: center; }
 
@@ -45,6 +45,7 @@ h2 { margin: 0; font-size: 1rem; }
 .dips { --fill: #d9a441; }
 .label { display: block; width: 100%; overflow: hidden; font-weight: 600; text-align: center; text-overflow: ellipsis; white-space: nowrap; }
 .grade { color: var(--muted-foreground); }
+.missing { display: block; margin-top: 2px; padding: 2px 0.5rem; font-size: 0.7rem; line-height: 1.1; white-space: normal; }
 .remove { position: absolute; top: 0; right: 0; display: grid; place-items: center; width: 20px; height: 22px; font-size: 0.75rem; cursor: pointer; }
 .remove:hover { color: var(--primary-text); }
 

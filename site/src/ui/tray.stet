@@ -7,7 +7,7 @@ import ../solver { max_limit }
 import ./browsing
 import ./drawing { Drawing }
 import ./gathering
-import ./wording { difficulty_text }
+import ./wording { difficulty_text, missing_mark }
 
 pub view Tray() {
   entries = gathering.sequence.entries
@@ -88,6 +88,9 @@ view Stair(entry: Entry) {
       {difficulty.map(difficulty_text) else "Unsolved"}
       if dips { " ↓" }
     </span>
+    if gathering.is_missing(entry.level()) {
+      <span class="missing badge warning">{missing_mark}</span>
+    }
   </div>
   <button
     class="plain remove"

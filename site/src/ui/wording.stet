@@ -4,6 +4,8 @@ import ../fold { Fold }
 import ../library { Entry }
 import ../tricks { Match }
 
+pub const missing_mark = "Not in the library"
+
 pub fn folds_text(count: Int) -> Text { count.with_noun("fold", "folds") }
 
 pub fn difficulty_text(hundredths: Int) -> Text {
