@@ -229,3 +229,40 @@ test "an order that's called easiest to hardest still is when the limit is raise
     tab.click("Take out {second}")
   }
 }
+
+test "Undo takes back each Suggest and Clear in turn, however long she waits" {
+  tab = open_studio()
+  for name in ["Half", "Blanket"] { tab.click("Gather {name}") }
+  tab.drag(css(".run li:last-child .riser"), css(".run li:first-child > button:first-child"))
+  expect gathered(tab) == ["Blanket", "Half"]
+  for press in ["Suggest", "Tuck required", "Suggest", "Suggest", "Clear"] { tab.click(press) }
+  wait(1m)
+  tab.click("Undo")
+  expect gathered(tab) == ["Sleeve", "Blanket"]
+  tab.click("Undo")
+  expect gathered(tab) == ["Half", "Ends", "Sleeve", "Blanket"]
+  tab.click("Undo")
+  expect gathered(tab) == ["Blanket", "Half"] and tab.is_disabled("Undo")
+}
+
+fn open_after_clear_and_suggest() -> BrowserTab {
+  tab = open_studio()
+  for press in ["Gather Half", "Clear", "Suggest"] { tab.click(press) }
+  tab
+}
+
+test "after Clear and then Suggest, one Undo gives an empty tray, and a second gives hers" {
+  tab = open_after_clear_and_suggest()
+  tab.click("Undo")
+  expect gathered(tab) == []
+  tab.click("Undo")
+  expect gathered(tab) == ["Half"]
+}
+
+test "taking a level out, in this tab or another, leaves nothing to undo" {
+  (other, tab) = (open_studio(), open_after_clear_and_suggest())
+  expect tab.is_enabled("Undo")
+  (if each(false, true) { other } else { tab }).click("Take out Ends")
+  wait(1s)
+  expect tab.is_disabled("Undo") and gathered(tab) == ["Half", "Sleeve", "Blanket"]
+}
