@@ -9,7 +9,7 @@ import ./catalog { Sources }
 // - Sleeve takes 3. Only top 1 opens it, which hides a b and passes up the a's.
 // - Blanket takes 3. Only bottom 2 of its 8 openings is good, and right 1 then covers the c's.
 // - Checkers has no solution, since whatever brings one pair together seals the other.
-const levels = """
+pub const levels = """
   Half
   abba
 

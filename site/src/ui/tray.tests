@@ -1,11 +1,12 @@
 import json
 import random
 import test_tabs { BrowserTab, becomes_true, css, wait }
-import ./fixture { marks, open_studio, style_of }
+import ./fixture { levels, marks, open_studio, store_levels, style_of }
 
 with test_tabs
 
 fn gathered(tab: BrowserTab) -> List<Text> { tab.texts(css(".stair .label")) }
+fn can_undo(tab: BrowserTab) -> Bool { tab.is_visible("Undo") and tab.is_enabled("Undo") }
 
 test "levels are gathered in order of difficulty, and kept" {
   tab = open_studio()
@@ -181,24 +182,76 @@ test "after a double click on Suggest, Undo brings back what she had gathered" {
   expect gathered(tab) == ["Checkers"]
 }
 
-test "Undo is offered until the sequence next changes, and brings back what was replaced" {
-  set_time_limit(120s)
-  var rng = random.new(each(0..3)), replaced = List<Text>()
-  tab = open_studio()
-  presses: List<Text> = ["Suggest", "Suggest", "Clear", "Gather Checkers", "Tuck required", "Undo"]
-  for _ in 0..25 {
-    press = presses[rng.below(presses.size)]
-    if not tab.is_visible(press) or tab.is_disabled(press) { continue }
+// Does something that's no change to the sequence, and so has to leave Undo as it is.
+fn pass_time(tab: BrowserTab, choice: Int) {
+  match choice {
+    0 => tab.click("Limit of 2 folds")
+    1 => tab.click("Limit of 4 folds")
+    2 => store_levels(tab, "Sleeve\naab\nb..\n\nCheckers\nab\nba\n\nBoat\naa.")
+    3 => store_levels(tab, levels)
+    else => tab.type("Find by name", if tab.value("Find by name") == "" { "e" } else { "" })
+  }
 
+  wait(1m)
+}
+
+test "whatever she does, Undo goes back a Suggest or a Clear at a time, to her last change" {
+  set_time_limit(120s)
+  var rng = random.new(each(0..4)), replaced = List<List<Text>>()
+  (other, tab) = (open_studio(), open_studio())
+  for _ in 0..30 {
     before = gathered(tab)
-    tab.click(press)
-    if press == "Undo" { expect gathered(tab) == replaced }
-    if gathered(tab) != before {
-      replaced = if press == "Suggest" or press == "Clear" { before } else { [] }
+    match rng.below(16) {
+      0 => tab.click("Gather Checkers")
+      1 => other.click("Gather Checkers")
+      2 => if other.is_enabled("Suggest") { other.click("Suggest") }
+      3 => {
+        tab.reload()
+        wait(1s)
+        replaced = []
+      }
+      4..=6 => if replaced.pop() is some(earlier) {
+        tab.click("Undo")
+        expect gathered(tab) == earlier
+        continue
+      }
+      else => {
+        if rng.chance(0.5) { pass_time(tab, rng.below(6)) }
+        press = ["Suggest", "Suggest", "Clear"][rng.below(3)]
+        if tab.is_enabled(press) { tab.click(press) }
+        if gathered(tab) != before { replaced.push(before) }
+        expect can_undo(tab) == not replaced.is_empty()
+        continue
+      }
     }
 
-    expect becomes_true(1s, () => tab.is_visible("Undo") == not replaced.is_empty())
+    if gathered(tab) != before { replaced = [] }
+    expect can_undo(tab) == not replaced.is_empty()
   }
+
+  for earlier in reverse replaced {
+    tab.click("Undo")
+    expect gathered(tab) == earlier
+  }
+
+  expect tab.is_disabled("Undo") and gathered(other) == gathered(tab)
+}
+
+test "a drag leaves nothing to undo, unless the level is dropped where it was" {
+  tab = open_studio("Half\nabba\n\nEnds\naabb")
+  tab.click("Suggest")
+  tab.focus("Move Half")
+  for key in ["space", "right", "left", "space"] { tab.press(key) }
+  expect gathered(tab) == ["Half", "Ends"] and tab.is_enabled("Undo")
+  for key in ["space", "right", "space"] { tab.press(key) }
+  expect gathered(tab) == ["Ends", "Half"] and tab.is_disabled("Undo")
+}
+
+test "a suggestion that's already there isn't a step, however its saved text is spaced" {
+  tab = open_studio("Half\nabba")
+  tab.store(:local, "sequence", json.encode("\n Half\nabba"))
+  tab.click("Suggest")
+  expect gathered(tab) == ["Half"] and tab.is_disabled("Undo")
 }
 
 test "levels that are unsolved aren't said to run from easiest to hardest" {
