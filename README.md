@@ -17,11 +17,11 @@ Files are UTF-8, and a line that begins with # is a comment. A name can't look l
 ## Keeping her work
 
 - **The sequence keeps its own copy of each level.** One is marked "Not in the library" exactly when the library has no rotation or reflection of its sheet, itself included. The mark is in the tray, in its details, and first among its notes in the download. Names, filters and searches play no part, and it doesn't wait for the library to be solved.
+- **Undo, in the tray, takes back one Suggest or Clear at each press,** latest first, as far as the last change by hand: adding, taking out, dragging or sorting. It has no time limit, and a press that changed nothing isn't a step. A change by hand, a change to the sequence in another tab, or a reload leaves nothing to undo. Changing the filter, the limit or her levels doesn't.
 
 ## Questions for the owner
 
-1. **Is one Undo, for ten seconds, enough?** After two different suggestions, or Clear and then Suggest, what she had gathered by hand can't be brought back.
-2. **What should a slip in a level's text do?** Two mistakes pass without a word: a row such as `#..#` is skipped as a comment, and if a level has no name and a typo in its top row, that row becomes its name.
+1. **What should a slip in a level's text do?** Two mistakes pass without a word: a row such as `#..#` is skipped as a comment, and if a level has no name and a typo in its top row, that row becomes its name.
 
 ## The puzzle
 
@@ -45,6 +45,7 @@ The brief leaves the puzzle open. These are its rules.
 - **A sequence never has a level twice,** in any orientation. A suggested or sorted one never falls in difficulty, and adding a level keeps it that way. Unsolved levels count as hardest, in no order among themselves. Adding, removing, moving and sorting lose no other level. (sequence.stet)
 - **A sheet is called missing exactly when the library doesn't have it in any orientation,** though that's worked out from the levels before they're solved. (library.stet)
 - **Suggest picks only solved levels from those that it's given.** If those have no duplicates, as in a library, it picks five, or all if there are fewer, including an easiest and a hardest. (sequence.stet)
+- **No number of Suggests and Clears puts her own sequence out of Undo's reach.** Each Undo takes back just the latest of them. If what's saved isn't what this tab left there, Undo keeps it. Which presses count as steps, and what leaves nothing to undo, are only tested. (history.stet)
 - **The advice in "Fold it yourself" is true.** An attempt is called solved exactly when it is, on course only if it begins a shortest solution, and hopeless only if no more folds could solve it. It may be hopeless for a while before it's called that. (outlook.stet)
 
 These are about the values that the rules return. They don't show that the page never panics, or that it passes a rule the right values and draws the answer.
@@ -72,4 +73,4 @@ Of Stet's parts it uses the look, icons, sortable, code_view, uploads, dialog, t
 - data_table, since levels are chosen by their pictures, and the grid of tricks is a set of filter buttons.
 - panes, since the side panels hold things of a fixed size, and become drawers in a narrow window.
 - combobox and range_slider, since a facet should show all its counts at once, and menus, since a plain select does for three orders.
-- undo, since only Clear and Suggest are undone, by one toast.
+- undo, since it forgets its oldest step at a set number, and this page's Undo is proved never to. It also has to notice another tab's save, and needs no Redo.

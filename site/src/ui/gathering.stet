@@ -2,6 +2,7 @@
 import browser
 import storage
 import widgets/toasts
+import ../history { History }
 import ../level { Level }
 import ../library { Entry, lacks }
 import ../notation { read_drafts, write_draft }
@@ -11,10 +12,11 @@ import ./catalog
 import ./wording { fold_text, missing_mark, verdict }
 
 // The levels themselves are saved, so a sequence outlasts any change to the library.
-live saved = storage.slot("sequence", "")
+live saved = storage.slot("sequence", "", on.outside_change: forget_steps())
 live drafts = read_drafts(@saved.value) catch _ { [] }
 
 pub live sequence = Sequence.restore(@drafts, catalog.library.limit)
+pub var history = History(@saved.value)
 
 // Whether this is a gathered level whose sheet has left the library.
 pub fn is_missing(level: Level) -> Bool { @sequence.has(level) and lacks(catalog.batch, level) }
@@ -33,39 +35,37 @@ pub fn remove(level: Level) { change((edit it) => it.remove(level)) }
 pub fn move(from: Size, to: Size) { change((edit it) => it.move(from, to)) }
 pub fn sort() { change((edit it) => it.sort()) }
 
-pub fn suggest(candidates: [Entry]) {
-  start_over(Sequence.suggest(candidates), "Your sequence was replaced.")
+pub fn suggest(candidates: [Entry]) { start_over(Sequence.suggest(candidates)) }
+pub fn clear() { start_over(Sequence()) }
+
+// Another tab may have saved without this one having heard yet, so these two look first.
+pub fn undo() {
+  @saved.read_again()
+  @saved.set(@history.undo(@saved.value))
 }
 
-pub fn clear() { start_over(Sequence(), "Your sequence was cleared.") }
-
-fn start_over(replacement: Sequence, notice: Str) {
-  earlier = copy @saved.value
-  save(replacement)
-  if not earlier.is_empty() and @saved.value != earlier {
-    offer_undo(notice, earlier, @saved.value)
-  }
+fn start_over(replacement: Sequence) {
+  @saved.read_again()
+  text = text_of(replacement)
+  if text == text_of(@sequence) { return }
+  @history.record(@saved.value, text)
+  @saved.set(text)
 }
 
-action offer_undo(notice: Text, earlier: Text, later: Text) {
-  restart if running
-
-  // Another tab may have saved meanwhile, and Undo mustn't erase its work.
-  if await toasts.show_with_button(notice, "Undo") and @saved.value == later { @saved.set(earlier) }
-}
-
+// A change by hand leaves nothing to undo, unless it changes nothing.
 fn change(make_change: fn(edit Sequence)) {
   var changed = copy @sequence
   make_change(edit changed)
-  save(changed)
+  text = text_of(changed)
+  if text == text_of(@sequence) { return }
+  @saved.set(text)
+  forget_steps()
 }
 
-// Only a real change ends the offer to undo the one before it.
-fn save(changed: Sequence) {
-  text = changed.entries.map(entry => write_draft(entry.family.original)).join("\n")
-  if text == @saved.value { return }
-  offer_undo.stop()
-  @saved.set(text)
+fn forget_steps() { @history = History(@saved.value) }
+
+fn text_of(gathered: Sequence) -> Text {
+  gathered.entries.map(entry => write_draft(entry.family.original)).join("\n")
 }
 
 // The file can be opened again under “Your levels”, since its notes are comments.

@@ -13,6 +13,7 @@ h2 { margin: 0; font-size: 1rem; }
 .trend { margin: 0 0 0.5rem; color: var(--muted-foreground); font-size: 0.8rem; }
 .trend .link { font-size: inherit; }
 .actions { display: flex; gap: 0.2rem; }
+.actions .ghost { padding-inline: 0.4rem; }
 
 .invitation {
   margin: 0 1.25rem;
@@ -51,9 +52,18 @@ h2 { margin: 0; font-size: 1rem; }
 
 @media (max-width: 1000px) {
   .tray { grid-template-columns: minmax(0, 1fr); min-height: 0; }
-  .about { display: grid; grid-template-columns: 1fr auto; align-items: center; padding: 0.4rem 0.25rem 0.3rem 1rem; }
+
+  /* The buttons go under the stairs, so that Undo stays put while those come and go. */
+  .about { order: 1; display: grid; grid-template-columns: 1fr auto; align-items: center; padding: 0.4rem 0.25rem 0.3rem 1rem; }
   h2 { font-size: 0.9rem; }
   .trend { grid-area: 2 / 1 / auto / -1; margin: 0; }
   .actions { gap: 0; }
   .invitation { display: none; }
+}
+
+/* A phone has no room for the buttons beside the heading, so they get the second row. */
+@media (max-width: 440px) {
+  .about { grid-template-columns: auto 1fr; align-items: baseline; gap: 0.3rem 0.6rem; }
+  .trend { grid-area: auto; }
+  .actions { grid-column: 1 / -1; gap: 0.2rem; }
 }

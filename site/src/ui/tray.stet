@@ -67,6 +67,13 @@ view Summary(count: Int) {
       <button class="small ghost" disabled={count == 0} on.click={gathering.clear()}>
         "Clear"
       </button>
+      <button
+        class="small ghost"
+        disabled={not gathering.history.can_undo()}
+        on.click={gathering.undo()}
+      >
+        "Undo"
+      </button>
     </div>
   </div>
 }

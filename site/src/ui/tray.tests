@@ -43,10 +43,10 @@ test "a suggestion follows the filter, and can be undone until the next change" 
   tab.click("Undo")
   expect gathered(tab) == ["Half"]
   tab.click("Clear")
-  expect gathered(tab).is_empty() and tab.is_visible("Undo")
+  expect gathered(tab).is_empty() and can_undo(tab)
   tab.click("Gather Sleeve")
   wait(1s)
-  expect not tab.is_visible("Undo")
+  expect not can_undo(tab)
 }
 
 test "a gathered level can be seen when it's filtered out, and follows the limit" {
@@ -81,8 +81,8 @@ test "Undo doesn't erase what another tab has gathered since" {
   first.click("Gather Ends")
   first.click("Clear")
   second.click("Gather Half")
-  first.click("Undo")
   wait(1s)
+  expect not can_undo(first)
   expect gathered(first) == ["Half"] and gathered(second) == ["Half"]
 }
 
@@ -318,4 +318,24 @@ test "taking a level out, in this tab or another, leaves nothing to undo" {
   (if each(false, true) { other } else { tab }).click("Take out Ends")
   wait(1s)
   expect tab.is_disabled("Undo") and gathered(tab) == ["Half", "Sleeve", "Blanket"]
+}
+
+test "Undo works when the browser's storage is full" {
+  tab = open_studio()
+  tab.click("Gather Half")
+  tab.set_storage_full(true)
+  for press in ["Gather Checkers", "Suggest", "Clear", "Undo"] { tab.click(press) }
+  expect gathered(tab) == ["Half", "Ends", "Sleeve", "Blanket"]
+  tab.click("Undo")
+  expect gathered(tab) == ["Half", "Checkers"]
+}
+
+// Otherwise her next press could land on a level's +, and that would leave nothing to undo.
+test "Undo stays under the pointer when the tray empties, and the tray fits the window" {
+  tab = open_after_clear_and_suggest()
+  tab.resize(each(1440, 830, 360), 740)
+  before = tab.bounding_box("Undo")
+  expect not tab.overflows_horizontally(css(".about"))
+  tab.click("Undo")
+  expect gathered(tab) == [] and (tab.bounding_box("Undo").y - before.y).abs() < 2.0
 }
