@@ -1,6 +1,6 @@
 import random
-import test_tabs { css, wait }
-import ./fixture { open_studio }
+import test_tabs { BrowserTab, css, wait }
+import ./fixture { open_studio, store_levels }
 
 with test_tabs
 
@@ -174,4 +174,32 @@ test "each file that she opens is either added or named as left out" {
     expect names.map(name => tab.count(css(".editor [role=alert]"), showing: name) == 0)
       == is_readable
   }
+}
+
+fn warned_lines(tab: BrowserTab) -> List<Text> {
+  tab.texts(css(".warnings li")).map(warning => "{warning.cut(':').0}")
+}
+
+test "a row that's read as a comment or as a name is warned of, and can still be saved" {
+  tab = open_studio("")
+  tab.click("Your levels")
+  tab.type("Levels as text", "Gate\na..b\n#..#\nb..a\n\naa,.\n.bb.\n# ok")
+  expect tab.texts(css(".findings")) == ["2 levels"]
+  expect warned_lines(tab) == ["Line 3", "Line 6"]
+  tab.click("Save and solve")
+  wait(1s)
+  expect tab.texts(css(".tile .title")) == ["Gate", "aa,. 1.66"]
+  expect tab.texts(css(".tile .facts"))[0] == "Unsolved within 4 folds"
+}
+
+test "ordinary comments, and the notes in a download, aren't warned of" {
+  tab = open_studio("Boat\naabb\n\nKite\nabba")
+  for name in ["Boat", "Kite"] { tab.click("Gather {name}") }
+  store_levels(tab, "Boat\n.ca\nac.\n.bb\n\nKite\nabba")
+  tab.click("Download")
+  tab.click("Your levels")
+  tab.type("Levels as text", "####\nBoat\naabb\n##\n#wip")
+  expect tab.texts(css(".findings")) == ["1 level"] and warned_lines(tab) == []
+  tab.type("Levels as text", tab.downloads()[0].text())
+  expect tab.texts(css(".findings")) == ["2 levels"] and warned_lines(tab) == []
 }
