@@ -1,5 +1,7 @@
-import random
+import random { Rng }
 import test_tabs { BrowserTab, css, wait }
+import ../helpers { scattered }
+import ../notation { write_rows }
 import ./fixture { open_studio, store_levels }
 
 with test_tabs
@@ -202,4 +204,52 @@ test "ordinary comments, and the notes in a download, aren't warned of" {
   expect tab.texts(css(".findings")) == ["1 level"] and warned_lines(tab) == []
   tab.type("Levels as text", tab.downloads()[0].text())
   expect tab.texts(css(".findings")) == ["2 levels"] and warned_lines(tab) == []
+}
+
+// A line that has only dots and marks, but for this many other characters at its start or its end.
+fn near_row(edit rng: Rng, length: Int, strays: Int) -> Text {
+  var squares: List<Text> = List.filled_by(length, _ => [".", "a", "b", "c", "d"][rng.below(5)])
+  for i in 0..strays { squares[i] = [",", "e", "A", "．", "鶴", "𠮷"][rng.below(6)] }
+  if rng.chance(0.5) { squares.reverse() }
+  squares.join("")
+}
+
+// Each line of a level, and whether it calls for a warning. That's known from how it was made.
+fn slipshod_level(edit rng: Rng) -> List<(Text, Bool)> {
+  level = scattered(u32(rng.below(100_000)))
+  length = level.width + [0, 0, 1][rng.below(3)]
+  strays = min(length, 1 + rng.below(2))
+  var lines = [(near_row(edit rng, length, strays), length == level.width and strays == 1)].list()
+  for row in write_rows(level) { lines.push((row, false)) }
+  for _ in 0..rng.below(4) {
+    size = max(1, level.width + [0, 0, 0, 1, -1][rng.below(5)])
+    others = min(size - 1, rng.below(2))
+    comment = "#" + near_row(edit rng, size - 1, others).replace("d", ["d", "#"][rng.below(2)])
+    at = rng.below(lines.size + 1)
+    lines.insert(at, (comment, at > 0 and size == level.width and others == 0))
+  }
+
+  lines
+}
+
+test "just the comments and names that could be rows are warned of, in line order" {
+  set_time_limit(120s)
+  var rng = random.new(each(0..3)), text = "", expected = List<Text>(), line_number = 0
+  for _ in 0..60 {
+    for (line, is_doubtful) in slipshod_level(edit rng) + [("", false)] {
+      text.add("{["", " ", "\u{3000}"][rng.below(3)]}{line}{["", " "][rng.below(2)]}\n")
+      line_number += 1
+      if is_doubtful { expected.push("Line {line_number}") }
+    }
+  }
+
+  tab = open_studio("")
+  tab.click("Your levels")
+  tab.paste("Levels as text", text)
+  expect tab.texts(css(".findings")) == ["60 levels"] and expected.size > 30
+  expect warned_lines(tab) == expected
+
+  // However many there are, they don't keep her from saving.
+  button = tab.bounding_box("Save and solve")
+  expect tab.is_enabled("Save and solve") and button.y + button.height < 900.0
 }
