@@ -14,14 +14,17 @@ The page opens on a generated sample of 480 levels, of which 353 are distinct. T
 
 Files are UTF-8, and a line that begins with # is a comment. A name can't look like a row, so it needs something besides dots and the letters a to d.
 
+Two slips can't be told from what's meant, so the text is read as it stands, and the editor warns, by line number, of each:
+
+- comment that's under a level's name, before the blank line that ends the level, is as long as its rows, and has only #, dots and the letters a to d;
+- name that's as long as its level's rows, and would be a row but for exactly one character.
+
+All warnings show, in line order, and don't stop her saving. While there's a mistake, only that shows. Other slips can pass without a word, such as a top row with two typos and no name above it.
+
 ## Keeping her work
 
 - **The sequence keeps its own copy of each level.** One is marked "Not in the library" exactly when the library has no rotation or reflection of its sheet, itself included. The mark is in the tray, in its details, and first among its notes in the download. Names, filters and searches play no part, and it doesn't wait for the library to be solved.
 - **Undo, in the tray, takes back one Suggest or Clear at each press,** latest first, as far as the last change by hand: adding, taking out, dragging or sorting. It has no time limit, and a press that changed nothing isn't a step. A change by hand, a change to the sequence in another tab, or a reload leaves nothing to undo. Changing the filter, the limit or her levels doesn't.
-
-## Questions for the owner
-
-1. **What should a slip in a level's text do?** Two mistakes pass without a word: a row such as `#..#` is skipped as a comment, and if a level has no name and a typo in its top row, that row becomes its name.
 
 ## The puzzle
 
@@ -58,7 +61,7 @@ The proofs rest on three definitions, and tests check that each means what it sh
 - What counts as each trick. Each is defined again on those layers. The two are compared on random folds, on every way to fold five crowded sheets, and on all the sample's solutions.
 - That only rotations and reflections count as duplicates. That's checked on every 2 by 3 and 3 by 3 sheet of rings, with or without diamonds. That duplicates get the same labels is checked on random levels and on the sample.
 
-Also only tested are reading and writing levels, the download, what the worker is given and sends back, a difficulty's decimals, the search by name, how Suggest spaces its middle levels, saving, and everything that's drawn or worded. The fold's animation was checked by eye. No test runs the page without a worker, since a test's always loads, but that was tried by hand.
+Also only tested are reading and writing levels, the editor's warnings, the download, what the worker is given and sends back, a difficulty's decimals, the search by name, how Suggest spaces its middle levels, saving, and everything that's drawn or worded. The fold's animation was checked by eye. No test runs the page without a worker, since a test's always loads, but that was tried by hand.
 
 A level's size, its one to four pairs, and that a fold made by hand fits the paper are checked at run time.
 

@@ -13,25 +13,35 @@ const byte_order_mark = "\u{FEFF}"
 
 pub data Mistake { line_number: Int, reason: Text }
 
+// A line that can be read, but perhaps not as it was meant.
+pub data Warning { line_number: Int, reason: Text }
+
 type Line { number: Int, text: Text }
 
+// A level's name and rows, and the comments that are under its name.
+type Paragraph { lines: List<Line> = [], comments: List<Line> = [] }
+
 pub fn read_drafts(text: Str) -> List<Draft> fails Mistake {
-  paragraphs(text).map(lines => read_draft(lines))
+  paragraphs(text).map(paragraph => read_draft(paragraph.lines))
 }
 
-fn paragraphs(text: Str) -> List<List<Line>> {
-  var found = List<List<Line>>(), current = List<Line>()
+fn paragraphs(text: Str) -> List<Paragraph> {
+  var found = List<Paragraph>(), current = Paragraph {}
   for index, raw in text.lines() {
     line = unicode.trim(raw.strip_prefix(byte_order_mark) else raw)
-    if line.starts_with("#") { continue }
-    if not line.is_empty() {
-      current.push(Line { number: index + 1, text: line })
-    } else if not current.is_empty() {
-      found.push(replace(edit current, []))
+    is_in_level = not current.lines.is_empty()
+    if line.starts_with("#") {
+      if is_in_level {
+        current.comments.push(Line { number: index + 1, text: line })
+      }
+    } else if not line.is_empty() {
+      current.lines.push(Line { number: index + 1, text: line })
+    } else if is_in_level {
+      found.push(replace(edit current, Paragraph {}))
     }
   }
 
-  if not current.is_empty() { found.push(current) }
+  if not current.lines.is_empty() { found.push(current) }
   found
 }
 
@@ -64,9 +74,9 @@ fn read_draft(lines: [Line]) -> Draft {
   Draft { name: title.text, level: Level { width, height, pairs } }
 }
 
-fn is_row(text: Str) -> Bool {
-  text.bytes.all(byte => byte == '.' or Ink.all.any(ink => ink.letter == Char(byte)))
-}
+fn is_row(text: Str) -> Bool { text.bytes.all(byte => is_square(Char(byte))) }
+
+fn is_square(letter: Char) -> Bool { letter == '.' or Ink.all.any(ink => ink.letter == letter) }
 
 fn read_pair(ink: Ink, title: Line, rows: [Line]) -> Pair? {
   var spots = List<Spot>()
@@ -82,6 +92,33 @@ fn read_pair(ink: Ink, title: Line, rows: [Line]) -> Pair? {
     else =>
       fail title.mistake("“{title.text}” needs 2 of the mark {ink.letter}, and has {spots.size}.")
   }
+}
+
+// The names and comments that may have been meant as rows, in line order.
+pub fn find_warnings(text: Str) -> List<Warning> {
+  var found = List<Warning>()
+  for paragraph in paragraphs(text) {
+    [title, top_row, ..] = paragraph.lines else continue
+    width = top_row.text.char_count()
+    var strays = 0
+    for letter in title.text.chars {
+      if not is_square(letter) { strays += 1 }
+    }
+
+    if title.text.char_count() == width and strays == 1 {
+      reason = "“{title.text}” is read as a name, but could be a row with a typo."
+      found.push(Warning { line_number: title.number, reason })
+    }
+
+    for comment in paragraph.comments {
+      if comment.text.char_count() == width and is_row(comment.text.replace("#", "")) {
+        reason = "“{comment.text}” is skipped as a comment, but could be a row."
+        found.push(Warning { line_number: comment.number, reason })
+      }
+    }
+  }
+
+  found
 }
 
 pub fn write_rows(level: Level) -> List<Text> {

@@ -41,7 +41,34 @@ test "what's written reads back as the same sheet" (seed: u32) {
   }
 }
 
-test "no text makes the reader panic" (lines: List<Text>) { _ = complaint(lines.join("\n")) }
+test "no text makes the reader panic" (lines: List<Text>) {
+  _ = complaint(lines.join("\n"))
+  _ = find_warnings(lines.join("\n"))
+}
+
+test "a warning quotes its line, which is counted past a byte order mark and Windows line ends" {
+  expect find_warnings("\u{FEFF}aa○.\r\n####\r\n.bb.\r\n\r\n####\r\n") == [
+    Warning { line_number: 1, reason: "“aa○.” is read as a name, but could be a row with a typo." },
+    Warning { line_number: 2, reason: "“####” is skipped as a comment, but could be a row." },
+  ]
+}
+
+test "a level with a # for one square is refused or warned of, whether or not it has a name" (
+  seed: u32,
+) {
+  level = scattered(seed)
+  for spot in all_spots(level.width, level.height) {
+    var rows = write_rows(level)
+    rows[spot.y] = "{rows[spot.y][..spot.x]}#{rows[spot.y][spot.x + 1..]}"
+    for title in ["Crane\n", ""] {
+      text = title + rows.join("\n")
+
+      // With no name, a level of one row is then only a comment, and no level is read at all.
+      if title.is_empty() and level.height == 1 and spot.x == 0 { continue }
+      expect complaint(text) != "none" or not find_warnings(text).is_empty()
+    }
+  }
+}
 
 // A sequence is saved as text, and all of it is lost if one name doesn't read back.
 test "any name that can be read is the same after it's written and read again" {

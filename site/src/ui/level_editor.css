@@ -17,3 +17,8 @@
 
 /* A complaint quotes a name, which may be long and have no spaces. */
 .danger { overflow-wrap: anywhere; }
+
+.warnings { font-size: 0.85rem; }
+.warnings p { margin: 0; font-weight: 600; }
+.warnings ul { max-height: 5.5rem; margin: 0; padding: 0; overflow-y: auto; list-style: none; }
+.warnings li { margin: 0; }

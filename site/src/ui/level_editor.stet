@@ -4,7 +4,7 @@ import uploads
 import extra/code_view
 import widgets/dialog
 import ../level { Draft }
-import ../notation { Mistake, read_drafts }
+import ../notation { Mistake, Warning, find_warnings, read_drafts }
 import ../picture { Picture }
 import ./catalog { Sources }
 import ./drawing { Drawing }
@@ -12,10 +12,11 @@ import ./drawing { Drawing }
 const example = "Crane\naa..\n.b.b"
 const most_previews = 6
 
-type Reading = understood(List<Draft>) | mistaken(Mistake)
+type Reading = understood(List<Draft>, List<Warning>) | mistaken(Mistake)
 
 fn reading_of(text: Str) -> Reading {
-  :understood(read_drafts(text) catch mistake { return :mistaken(mistake) })
+  drafts = read_drafts(text) catch mistake { return :mistaken(mistake) }
+  :understood(drafts, find_warnings(text))
 }
 
 fn may_replace() -> Bool {
@@ -117,7 +118,7 @@ view Findings(reading: Reading) {
       :mistaken(mistake) => <span class="danger">
         "Line {mistake.line_number}: {mistake.reason}"
       </span>
-      :understood(drafts) => {
+      :understood(drafts, _) => {
         <span>{drafts.size.with_noun("level", "levels")}</span>
         for i, draft in drafts[max(0, drafts.size - most_previews)..] key i {
           <Drawing picture={Picture(draft.level)}/>
@@ -125,4 +126,16 @@ view Findings(reading: Reading) {
       }
     }
   </div>
+  if reading is :understood(_, warnings) and not warnings.is_empty() {
+    <div class="warnings">
+      <p class="warning" role="status">
+        "{warnings.size.with_noun("line", "lines")} may not be read as you meant. You can still save."
+      </p>
+      <ul>
+        for warning in warnings key warning.line_number {
+          <li>"Line {warning.line_number}: {warning.reason}"</li>
+        }
+      </ul>
+    </div>
+  }
 }

@@ -221,12 +221,14 @@ fn slipshod_level(edit rng: Rng) -> List<(Text, Bool)> {
   strays = min(length, 1 + rng.below(2))
   var lines = [(near_row(edit rng, length, strays), length == level.width and strays == 1)].list()
   for row in write_rows(level) { lines.push((row, false)) }
+  var name_at = 0
   for _ in 0..rng.below(4) {
     size = max(1, level.width + [0, 0, 0, 1, -1][rng.below(5)])
     others = min(size - 1, rng.below(2))
     comment = "#" + near_row(edit rng, size - 1, others).replace("d", ["d", "#"][rng.below(2)])
     at = rng.below(lines.size + 1)
-    lines.insert(at, (comment, at > 0 and size == level.width and others == 0))
+    lines.insert(at, (comment, at > name_at and size == level.width and others == 0))
+    if at <= name_at { name_at += 1 }
   }
 
   lines
@@ -252,4 +254,13 @@ test "just the comments and names that could be rows are warned of, in line orde
   // However many there are, they don't keep her from saving.
   button = tab.bounding_box("Save and solve")
   expect tab.is_enabled("Save and solve") and button.y + button.height < 900.0
+}
+
+test "a mistake is shown in place of the warnings, which come back when it's mended" {
+  tab = open_studio("Gate\na..b\n#..#\nb..")
+  tab.click("Your levels")
+  expect tab.is_visible("Line 4: This row isn't as long as the first.") and warned_lines(tab) == []
+  tab.type("Levels as text", "Gate\na..b\n#..#\nb..a")
+  expect tab.texts(css(".warnings li"))
+    == ["Line 3: “#..#” is skipped as a comment, but could be a row."]
 }
