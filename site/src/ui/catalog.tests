@@ -41,3 +41,23 @@ test "saved levels that were damaged are left for the editor to point out" with 
   tab.click("Your levels")
   expect tab.is_visible("Line 1: “Boat” needs 2 of the mark b, and has 1.")
 }
+
+fn notice(tab: BrowserTab) -> List<Text> { tab.texts(css(".gallery [role=alert] p")) }
+
+test "the library says why her saved levels couldn't be read, until they're mended" with test_tabs {
+  text = "Boat\naab\n\nKite\nabba"
+  tab = open_studio(text)
+  expect notice(tab) == [
+    "Your levels couldn't be read.",
+    "Line 1: “Boat” needs 2 of the mark b, and has 1.",
+    "Nothing was erased. Mend the text under “Your levels”.",
+  ]
+
+  expect not tab.has_text(css(".gallery"), "Add some levels")
+  tab.click("Your levels")
+  expect tab.value("Levels as text") == text
+  tab.type("Levels as text", "Boat\naabb\n\nKite\nabba")
+  tab.click("Save and solve")
+  wait(1s)
+  expect notice(tab) == [] and tab.texts(css(".tile .name")) == ["Boat", "Kite"]
+}
