@@ -1,5 +1,6 @@
+import random
 import test_tabs { BrowserTab, css, wait }
-import ./fixture { open_studio }
+import ./fixture { open_studio, store_levels }
 
 fn facts(tab: BrowserTab) -> List<Text> { tab.texts(css(".tile .facts")) }
 
@@ -60,4 +61,44 @@ test "the library says why her saved levels couldn't be read, until they're mend
   tab.click("Save and solve")
   wait(1s)
   expect notice(tab) == [] and tab.texts(css(".tile .name")) == ["Boat", "Kite"]
+}
+
+// The damage may be to a level, or to the JSON that's round the levels.
+test "whatever is cut from her saved work, it's shown or said to be unreadable" with test_tabs {
+  set_time_limit(120s)
+  text = "Boat\naabb\n\nKite\nabba\n"
+  (key, whole, item, place) = each(
+    (
+      "sources",
+      json.encode(Sources { own_text: text, includes_sample: false }),
+      ".tile",
+      ".gallery",
+    ),
+    ("sequence", json.encode(text), ".stair", ".tray"),
+  )
+
+  // What can't be read as JSON brings back the sample, which is quicker to solve at this limit.
+  tab = open_studio(text)
+  tab.click("Limit of 2 folds")
+  var rng = random.new(4)
+  for round in 0..12 {
+    at = if round == 0 { 0 } else { (whole.find('B') else panic("no Boat")) + rng.below(23) }
+    damaged = "{whole[..at]}{whole[at + 1..]}"
+    tab.store(:local, key, damaged)
+    if round % 4 == 0 { tab.reload() }
+    wait(1s)
+    expect (tab.count(css(item)) == 2) != tab.has_text(css(place), "couldn't be read")
+    expect tab.stored(:local, key) == damaged
+  }
+}
+
+test "the notice stands above the sample, and a long name fits in it" with test_tabs {
+  set_time_limit(120s)
+  tab = open_studio("")
+  tab.click("Limit of 2 folds")
+  tab.resize(360, 740)
+  store_levels(tab, "Kite\nabba\n\n{"seed_000123_".repeat(8)}", includes_sample: true)
+  wait(1s)
+  expect tab.count(css(".tile")) == 353 and notice(tab).any(line => line.starts_with("Line 4: "))
+  expect not tab.overflows_horizontally(css(".gallery"))
 }
