@@ -25,6 +25,7 @@ All warnings show, in line order, and don't stop her saving. While there's a mis
 
 - **The sequence keeps its own copy of each level.** One is marked "Not in the library" exactly when the library has no rotation or reflection of its sheet, itself included. The mark is in the tray, in its details, and first among its notes in the download. Names, filters and searches play no part, and it doesn't wait for the library to be solved.
 - **Undo, in the tray, takes back one Suggest or Clear at each press,** latest first, as far as the last change by hand: adding, taking out, dragging or sorting. It has no time limit, and a press that changed nothing isn't a step. A change by hand, a change to the sequence in another tab, or a reload leaves nothing to undo. Changing the filter, the limit or her levels doesn't.
+- **If her saved levels are damaged, the library says that they couldn't be read,** with the line and the reason, and points her to "Your levels". The saved text stays untouched. If the JSON round the text is what's damaged, there's no line to give: the editor opens empty, and her next save moves the old value to the storage key `sources.unread`. A damaged sequence opens empty, and the tray says that it couldn't be read.
 
 ## The puzzle
 

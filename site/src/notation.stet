@@ -25,6 +25,11 @@ pub fn read_drafts(text: Str) -> List<Draft> fails Mistake {
   paragraphs(text).map(paragraph => read_draft(paragraph.lines))
 }
 
+pub fn find_mistake(text: Str) -> Mistake? {
+  _ = read_drafts(text) catch mistake { return mistake }
+  none
+}
+
 fn paragraphs(text: Str) -> List<Paragraph> {
   var found = List<Paragraph>(), current = Paragraph {}
   for index, raw in text.lines() {

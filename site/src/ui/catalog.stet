@@ -4,7 +4,7 @@ import storage
 import worker
 import ../level { Draft }
 import ../library { Library }
-import ../notation { read_drafts }
+import ../notation { find_mistake, read_drafts }
 import ../sample { sample_batch }
 import ../solver { Limit }
 
@@ -19,6 +19,10 @@ live saved_limit = storage.slot<Limit>("fold-limit", usual_limit)
 
 pub live sources = @saved_sources.value
 pub live limit = @saved_limit.value
+
+// Her text is checked before it's saved, but it or the JSON round it may have been damaged since.
+pub live mistake = find_mistake(@sources.own_text)
+pub live is_damaged = @mistake is not none or @saved_sources.is_unreadable
 
 // The levels that the library has, or will have once it's solved.
 pub live batch = @sources.drafts()
@@ -54,7 +58,7 @@ pub fn set_sources(new_sources: Sources) { @saved_sources.set(new_sources) }
 
 // Her own levels come first, so that a duplicate in the sample is folded into hers.
 fn Sources.drafts(self) -> List<Draft> {
-  // Text is checked before it's saved. If it was damaged since, the editor shows where.
+  // Damaged text gives no levels, and the gallery says so.
   own = read_drafts(@own_text) catch _ { [] }
   if @includes_sample { own + sample_batch } else { own }
 }

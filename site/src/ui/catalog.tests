@@ -102,3 +102,15 @@ test "the notice stands above the sample, and a long name fits in it" with test_
   expect tab.count(css(".tile")) == 353 and notice(tab).any(line => line.starts_with("Line 4: "))
   expect not tab.overflows_horizontally(css(".gallery"))
 }
+
+test "saving over damaged JSON keeps a copy of it, and the notice goes" with test_tabs {
+  set_time_limit(120s)
+  tab = open_studio("")
+  tab.click("Limit of 2 folds")
+  tab.store(:local, "sources", "Boat")
+  expect notice(tab).size == 2
+  tab.click("Your levels")
+  tab.click("Include the sample batch")
+  tab.click("Save and solve")
+  expect notice(tab) == [] and tab.stored(:local, "sources.unread") == "Boat"
+}

@@ -19,6 +19,10 @@
 .chosen .link { margin-left: 0.25rem; font-size: 0.85rem; }
 .stale { opacity: 0.5; }
 
+/* The notice quotes a name, which may be long and have no spaces. */
+.damage { display: block; margin-bottom: 0.75rem; overflow-wrap: anywhere; }
+.damage p { margin: 0; }
+
 .tiles {
   --square: 17px;
   display: grid;

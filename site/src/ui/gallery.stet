@@ -9,13 +9,14 @@ import ./catalog
 import ./drawing { Drawing }
 import ./gathering
 import ./layout
-import ./wording { choice_text, difficulty_text, verdict }
+import ./wording { choice_text, difficulty_text, mistake_text, verdict }
 
 pub view Gallery() {
   live selected_level = browsing.selected?.family.original.level
 
   <section class="gallery" aria-label="Levels">
     <Toolbar/>
+    if catalog.is_damaged { <DamageNotice/> }
     <ul class="tiles" class.stale={catalog.is_solving}>
       for entry in browsing.shown key entry.level() {
         <Tile entry={entry} is_selected={entry.level() == @selected_level}/>
@@ -25,14 +26,26 @@ pub view Gallery() {
       <p class="empty">
         if catalog.is_solving {
           <span class="spinner"></span>"Trying every way to fold every level…"
-        } else if catalog.library.entries.is_empty() {
-          "The library is empty. Add some levels under “Your levels”."
-        } else {
+        } else if not catalog.library.entries.is_empty() {
           "No level fits all of that. Try taking a filter away."
+        } else if not catalog.is_damaged {
+          "The library is empty. Add some levels under “Your levels”."
         }
       </p>
     }
   </section>
+}
+
+view DamageNotice() {
+  <div class="damage alert danger" role="alert">
+    <p><strong>"Your levels couldn't be read."</strong></p>
+    if catalog.mistake is some(mistake) {
+      <p>{mistake_text(mistake)}</p>
+      <p>"Nothing was erased. Mend the text under “Your levels”."</p>
+    } else {
+      <p>"What this browser saved is too damaged to open. Add them again under “Your levels”."</p>
+    }
+  </div>
 }
 
 view Toolbar() {

@@ -5,7 +5,7 @@ import widgets/toasts
 import ../history { History }
 import ../level { Level }
 import ../library { Entry, lacks }
-import ../notation { read_drafts, write_draft }
+import ../notation { find_mistake, read_drafts, write_draft }
 import ../sequence { Sequence, max_length }
 import ../tricks { Trick }
 import ./catalog
@@ -16,6 +16,7 @@ live saved = storage.slot("sequence", "", on.outside_change: forget_steps())
 live drafts = read_drafts(@saved.value) catch _ { [] }
 
 pub live sequence = Sequence.restore(@drafts, catalog.library.limit)
+pub live is_damaged = find_mistake(@saved.value) is not none or @saved.is_unreadable
 pub var history = History(@saved.value)
 
 // Whether this is a gathered level whose sheet has left the library.

@@ -8,6 +8,7 @@ import ../notation { Mistake, Warning, find_warnings, read_drafts }
 import ../picture { Picture }
 import ./catalog { Sources }
 import ./drawing { Drawing }
+import ./wording { mistake_text }
 
 const example = "Crane\naa..\n.b.b"
 const most_previews = 6
@@ -115,9 +116,7 @@ pub view LevelEditor(on.close) {
 view Findings(reading: Reading) {
   <div class="findings" role="status">
     match reading {
-      :mistaken(mistake) => <span class="danger">
-        "Line {mistake.line_number}: {mistake.reason}"
-      </span>
+      :mistaken(mistake) => <span class="danger">{mistake_text(mistake)}</span>
       :understood(drafts, _) => {
         <span>{drafts.size.with_noun("level", "levels")}</span>
         for i, draft in drafts[max(0, drafts.size - most_previews)..] key i {

@@ -41,7 +41,9 @@ view Summary(count: Int) {
   <div class="about">
     <h2>"Your sequence"</h2>
     <p class="trend" role="status">
-      if not gathering.sequence.is_rising() {
+      if gathering.is_damaged {
+        <span class="danger">"What was saved couldn't be read."</span>
+      } else if not gathering.sequence.is_rising() {
         <span class="warning">"The difficulty dips. "</span>
         <button class="link" on.click={gathering.sort()}>"Sort it"</button>
       } else if count > 1 and unsolved > 0 {

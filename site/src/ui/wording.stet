@@ -2,6 +2,7 @@
 import ../facets { Choice, many_openings }
 import ../fold { Fold }
 import ../library { Entry }
+import ../notation { Mistake }
 import ../tricks { Match }
 
 pub const missing_mark = "Not in the library"
@@ -11,6 +12,8 @@ pub fn folds_text(count: Int) -> Text { count.with_noun("fold", "folds") }
 pub fn difficulty_text(hundredths: Int) -> Text {
   "{hundredths / 100}.{(hundredths % 100).zero_pad(2)}"
 }
+
+pub fn mistake_text(mistake: Mistake) -> Text { "Line {mistake.line_number}: {mistake.reason}" }
 
 pub fn verdict(entry: Entry) -> Text {
   profile = entry.profile else return choice_text(:unsolved, entry.limit)
