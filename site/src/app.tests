@@ -20,6 +20,16 @@ test "the keys walk through the levels and gather them, but not from the search 
   expect tab.texts(css(".stair .label")) == ["Ends"]
 }
 
+test "the keys work in the level's drawer" {
+  tab = open_studio()
+  tab.resize(800, 900)
+  for key in ["j", "j", "k", "a"] { tab.press(key) }
+  expect tab.texts(css(".drawer h2")) == ["Ends"]
+  expect tab.texts(css(".stair .label")) == ["Ends"]
+  tab.press("j")
+  expect tab.texts(css(".drawer h2")) == ["Sleeve"]
+}
+
 test "the help opens and closes" {
   tab = open_studio()
   tab.click("How it works")
