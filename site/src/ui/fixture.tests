@@ -36,8 +36,8 @@ pub const levels = """
   b
   """
 
-pub fn open_studio(text: Str = levels) -> BrowserTab {
-  tab = open_blank_tab()
+pub fn open_studio(text: Str = levels, browser: Str = "tab") -> BrowserTab {
+  tab = open_blank_tab(browser: browser)
   tab.resize(1440, 900)
   store_levels(tab, text)
   tab.visit("/")
