@@ -10,6 +10,8 @@ A level library for a puzzle about folding paper until matching ink marks meet. 
 2. **Look at it.** Play any of its shortest solutions, or fold it yourself. An optional trick comes with a solution that does without it.
 3. **Gather a sequence** of up to eight with +, or press Suggest. Levels go in by difficulty. You can drag them, and a dip is pointed out. Download writes them out with their solutions.
 
+The keys j and k go to the next level and the previous one, a gathers it or takes it out, and ? opens the help. They also work in the level's drawer, in a narrow window. They do nothing while she types, or in the editor, the help or the drawer of filters.
+
 The page opens on a generated sample of 480 levels, of which 353 are distinct. Type, paste or open your own under "Your levels". Those, the limit and the sequence are saved in the browser. The editor asks before it discards what you've typed, or replaces what another tab has saved.
 
 Files are UTF-8, and a line that begins with # is a comment. A name can't look like a row, so it needs something besides dots and the letters a to d.

@@ -30,13 +30,17 @@ fn run(shortcut: Shortcut) {
 view Page() {
   var listener = shortcuts.Listener()
 
-  <div class="studio" on.keydown={if @listener.press(event, commands) is some(id) { run(id) }}>
+  fn hear(key: KeyEvent) {
+    if @listener.press(key, commands) is some(id) { run(id) }
+  }
+
+  <div class="studio" on.keydown={hear(event)}>
     <Masthead/>
     <main class="workspace">
       <SidePanel panel={:filters}><FacetPanel/></SidePanel>
       <Gallery/>
       <Tray/>
-      <SidePanel panel={:details}><Inspector/></SidePanel>
+      <SidePanel panel={:details} on.drawer_key={hear(value)}><Inspector/></SidePanel>
     </main>
     if @shows_help { <Help on.close={@shows_help = false}/> }
     <dialog.ConfirmDialog/>

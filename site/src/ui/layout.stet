@@ -24,7 +24,8 @@ pub fn bring_up(panel: Panel) {
   if not fits(panel) { @open_drawer = panel }
 }
 
-pub view SidePanel(panel: Panel, children: view()) {
+// A drawer is a dialog, and the page never hears the keys that are pressed in one.
+pub view SidePanel(panel: Panel, children: view(), on.drawer_key: KeyEvent) {
   if fits(panel) {
     <aside class="docked {panel.name}" aria-label={panel.label}>children()</aside>
   } else if @open_drawer == panel {
@@ -33,6 +34,7 @@ pub view SidePanel(panel: Panel, children: view()) {
       side={if panel == :filters { :left } else { :right }}
       aria-label={panel.label}
       on.close={@open_drawer = none}
+      on.keydown={on.drawer_key(event)}
     >
       <button class="ghost small back" on.click={@open_drawer = none}>
         <Icon name={icons.arrow_left}/>"Back to the levels"
