@@ -10,7 +10,7 @@ A level library for a puzzle about folding paper until matching ink marks meet. 
 2. **Look at it.** Play any of its shortest solutions, or fold it yourself. An optional trick comes with a solution that does without it.
 3. **Gather a sequence** of up to eight with +, or press Suggest. Levels go in by difficulty. You can drag them, and a dip is pointed out. Download writes them out with their solutions.
 
-The keys j and k go to the next level and the previous one, a gathers it or takes it out, and ? opens the help. They also work in the level's drawer, in a narrow window. They do nothing while she types, or in the editor, the help or the drawer of filters.
+The keys j and k go to the next level and the previous one, a gathers it or takes it out, and ? opens the help. They also work in the level's drawer, in a narrow window. They do nothing while you type, or in the editor, the help or the drawer of filters.
 
 The page opens on a generated sample of 480 levels, of which 353 are distinct. Type, paste or open your own under "Your levels". Those, the limit and the sequence are saved in the browser. The editor asks before it discards what you've typed, or replaces what another tab has saved.
 
@@ -21,13 +21,13 @@ Two slips can't be told from what's meant, so the text is read as it stands, and
 - comment that's under a level's name, before the blank line that ends the level, is as long as its rows, and has only #, dots and the letters a to d;
 - name that's as long as its level's rows, and would be a row but for exactly one character.
 
-All warnings show, in line order, and don't stop her saving. While there's a mistake, only that shows. Other slips can pass without a word, such as a top row with two typos and no name above it.
+All warnings show, in line order, and don't stop you saving. While there's a mistake, only that shows. Other slips can pass without a word, such as a top row with two typos and no name above it.
 
-## Keeping her work
+## Keeping your work
 
 - **The sequence keeps its own copy of each level.** One is marked "Not in the library" exactly when the library has no rotation or reflection of its sheet, itself included. The mark is in the tray, in its details, and first among its notes in the download. Names, filters and searches play no part, and it doesn't wait for the library to be solved.
-- **Undo, in the tray, takes back one Suggest or Clear at each press,** latest first, as far as the last change by hand: adding, taking out, dragging or sorting. It has no time limit, and a press that changed nothing isn't a step. A change by hand, a change to the sequence in another tab, or a reload leaves nothing to undo. Changing the filter, the limit or her levels doesn't.
-- **If her saved levels are damaged, the library says that they couldn't be read,** with the line and the reason, and points her to "Your levels". The saved text stays untouched. If the JSON round the text is what's damaged, there's no line to give: the editor opens empty, and her next save moves the old value to the storage key `sources.unread`. A damaged sequence opens empty, and the tray says that it couldn't be read.
+- **Undo, in the tray, takes back one Suggest or Clear at each press,** latest first, as far as the last change by hand: adding, taking out, dragging or sorting. It has no time limit, and a press that changed nothing isn't a step. A change by hand, a change to the sequence in another tab, or a reload leaves nothing to undo. Changing the filter, the limit or your levels doesn't.
+- **If your saved levels are damaged, the library says that they couldn't be read,** with the line and the reason, and points you to "Your levels". The saved text stays untouched. If the JSON round the text is what's damaged, there's no line to give: the editor opens empty, and the next save moves the old value to the storage key `sources.unread`. A damaged sequence opens empty, and the tray says that it couldn't be read.
 
 ## The puzzle
 
@@ -51,7 +51,7 @@ The brief leaves the puzzle open. These are its rules.
 - **A sequence never has a level twice,** in any orientation. A suggested or sorted one never falls in difficulty, and adding a level keeps it that way. Unsolved levels count as hardest, in no order among themselves. Adding, removing, moving and sorting lose no other level. (sequence.stet)
 - **A sheet is called missing exactly when the library doesn't have it in any orientation,** though that's worked out from the levels before they're solved. (library.stet)
 - **Suggest picks only solved levels from those that it's given.** If those have no duplicates, as in a library, it picks five, or all if there are fewer, including an easiest and a hardest. (sequence.stet)
-- **No number of Suggests and Clears puts her own sequence out of Undo's reach.** Each Undo takes back just the latest of them. If what's saved isn't what this tab left there, Undo keeps it. Which presses count as steps, and what leaves nothing to undo, are only tested. (history.stet)
+- **No number of Suggests and Clears puts a hand-made sequence out of Undo's reach.** Each Undo takes back just the latest of them. If what's saved isn't what this tab left there, Undo keeps it. Which presses count as steps, and what leaves nothing to undo, are only tested. (history.stet)
 - **The advice in "Fold it yourself" is true.** An attempt is called solved exactly when it is, on course only if it begins a shortest solution, and hopeless only if no more folds could solve it. It may be hopeless for a while before it's called that. (outlook.stet)
 
 These are about the values that the rules return. They don't show that the page never panics, or that it passes a rule the right values and draws the answer.
@@ -64,7 +64,7 @@ The proofs rest on three definitions, and tests check that each means what it sh
 - What counts as each trick. Each is defined again on those layers. The two are compared on random folds, on every way to fold five crowded sheets, and on all the sample's solutions.
 - That only rotations and reflections count as duplicates. That's checked on every 2 by 3 and 3 by 3 sheet of rings, with or without diamonds. That duplicates get the same labels is checked on random levels and on the sample.
 
-Also only tested are reading and writing levels, the editor's warnings, the download, what the worker is given and sends back, a difficulty's decimals, the search by name, how Suggest spaces its middle levels, saving, and everything that's drawn or worded. The fold's animation was checked by eye. No test runs the page without a worker, since a test's always loads, but that was tried by hand.
+Also only tested are reading and writing levels, the editor's warnings, the notices of damage, the keys, the download, what the worker is given and sends back, a difficulty's decimals, the search by name, how Suggest spaces its middle levels, saving, and everything that's drawn or worded. The fold's animation was checked by eye. No test runs the page without a worker, since a test's always loads, but that was tried by hand.
 
 A level's size, its one to four pairs, and that a fold made by hand fits the paper are checked at run time.
 
