@@ -6,13 +6,13 @@ A level library for a puzzle about folding paper until matching ink marks meet. 
     stet test           # checks the code and runs its tests
     stet release        # writes the site to site/dist
 
-1. **Find a level.** Choose a trick to teach, the length of the shortest solution, or the number of good openings. Each choice shows how many levels it has.
+1. **Find a level.** Tick the tricks that the player knows. Then choose a role, a trick, the length of the shortest solution, or the number of good openings. Each choice shows how many levels it has.
 2. **Look at it.** Play any of its shortest solutions, or fold it yourself. An optional trick comes with a solution that does without it.
-3. **Gather a sequence** of up to eight with +, or press Suggest. Levels go in by difficulty. You can drag them, and a dip is pointed out. Download writes them out with their solutions.
+3. **Gather a sequence** of up to eight with + or Suggest, which go by difficulty alone, or with "Plan a lesson". You can drag them, and a dip is pointed out. Download writes them out with their solutions.
 
 The keys j and k go to the next level and the previous one, a gathers it or takes it out, and ? opens the help. They also work in the level's drawer, in a narrow window. They do nothing while you type, or in the editor, the help or the drawer of filters.
 
-The page opens on a generated sample of 480 levels, of which 353 are distinct. Type, paste or open your own under "Your levels". Those, the limit and the sequence are saved in the browser. The editor asks before it discards what you've typed, or replaces what another tab has saved.
+The page opens on a generated sample of 480 levels, of which 353 are distinct. Type, paste or open your own under "Your levels". Those, the limit, the ticks and the sequence are saved in the browser. The editor asks before it discards what you've typed, or replaces what another tab has saved.
 
 Files are UTF-8, and a line that begins with # is a comment. A name can't look like a row, so it needs something besides dots and the letters a to d.
 
@@ -23,10 +23,29 @@ Two slips can't be told from what's meant, so the text is read as it stands, and
 
 All warnings show, in line order, and don't stop you saving. While there's a mistake, only that shows. Other slips can pass without a word, such as a top row with two typos and no name above it.
 
+## Teaching one trick at a time
+
+No trick is ticked as known at first. For a player who knows some tricks, a solved level has one role, and an unsolved level has none.
+
+- **Practice:** one of its shortest solutions uses no unknown trick.
+- **Teaches Tuck,** and likewise for each trick: Tuck is unknown, the level requires it, and one of its shortest solutions uses no other unknown trick.
+- **Too soon:** any other, even if it requires nothing.
+
+Tiles and the Role facet go by the ticks alone. In the sequence, the player also knows what earlier levels teach, and a level that's too soon or unsolved teaches nothing. The tray shows those roles, and counts the levels that are too soon, if there are any. The download has each role straight after the number of folds.
+
+A level's details give its role in the sequence if it's gathered, in any orientation, and otherwise its role in the library. For that same player, the preview opens on the first of the shortest solutions with the fewest unknown tricks, and the details name those tricks. It moves if a change makes that another solution. The download writes that solution, for the sheet as it was gathered.
+
+**Plan a lesson** takes an unknown trick, and replaces the sequence, using only the levels shown.
+
+1. First come the fewest lessons that lead to one that teaches the trick. Each teaches a trick in its place, and none is easier than the one before. Between equally short runs, the last lesson is chosen first, and so on backward, each the easiest that will do.
+2. Then comes practice, from the other levels that require the trick, are Practice by then, and are no easier than the last lesson. It's the easiest for each number of folds, fewest first, while there's room.
+
+Of equally difficult levels, a plan prefers the one that was delivered first, however the library is sorted. If there's no such run of lessons, the page says so and changes nothing.
+
 ## Keeping your work
 
 - **The sequence keeps its own copy of each level.** One is marked "Not in the library" exactly when the library has no rotation or reflection of its sheet, itself included. The mark is in the tray, in its details, and first among its notes in the download. Names, filters and searches play no part, and it doesn't wait for the library to be solved.
-- **Undo, in the tray, takes back one Suggest or Clear at each press,** latest first, as far as the last change by hand: adding, taking out, dragging or sorting. It has no time limit, and a press that changed nothing isn't a step. A change by hand, a change to the sequence in another tab, or a reload leaves nothing to undo. Changing the filter, the limit or your levels doesn't.
+- **Undo, in the tray, takes back one Suggest, plan or Clear at each press,** latest first, as far as the last change by hand: adding, taking out, dragging or sorting. It has no time limit, and a press that changed nothing isn't a step. A change by hand, a change to the sequence in another tab, or a reload leaves nothing to undo. Changing the filter, the limit, the ticks or your levels doesn't.
 - **If your saved levels are damaged, the library says that they couldn't be read,** with the line and the reason, and points you to "Your levels". The saved text stays untouched. If the JSON round the text is what's damaged, there's no line to give: the editor opens empty, and the next save moves the old value to the storage key `sources.unread`. A damaged sequence opens empty, and the tray says that it couldn't be read.
 
 ## The puzzle
