@@ -2,7 +2,8 @@
 import ./fold { Fold, legal_folds }
 import ./level { Level }
 import ./solver { Limit, is_beyond, is_shortest_solution, is_solution, shortest_solutions }
-import ./tricks { Trick, uses }
+import ./trick_set { TrickSet }
+import ./tricks { Trick, steps, uses }
 
 // Whether all of the shortest solutions use a trick, or some of them, or none.
 pub table Need | label: Str {
@@ -14,6 +15,8 @@ pub table Need | label: Str {
 pub type Profile {
   pub readonly level: Level,
   pub readonly solutions: List<List<Fold>>,
+  // The tricks that each of those solutions uses.
+  pub readonly tricks: List<TrickSet>,
   pub readonly good_openings: List<Fold>,
   pub readonly opening_count: Size,
   // In hundredths: the folds that it takes, plus the share of opening folds that lead astray.
@@ -33,6 +36,10 @@ pub type Profile {
   claim @opening_count == 2 * (@level.width - 1) + 2 * (@level.height - 1)
   // The figure before the point is the number of folds, so more folds always rank as harder.
   claim every folds in @solutions { @difficulty / 100 == folds.size }
+  claim @tricks.size == @solutions.size
+  claim every at, used in @tricks {
+    every trick: Trick { used.has(trick) == uses(@level, @solutions[at], trick) }
+  }
   claim every trick: Trick {
     @required.has(trick) == @solutions.all(folds => uses(@level, folds, trick))
   }
@@ -57,9 +64,17 @@ pub fn Profile.of(level: Level, limit: Limit) -> Profile? {
   prove good_openings.has(solutions[0][0])
   prove 0 <= 100 * (opening_count - good_openings.size) / opening_count < 100
   difficulty = 100 * solutions[0].size + 100 * (opening_count - good_openings.size) / opening_count
-  required = Trick.all.filter(trick => solutions.all(folds => uses(level, folds, trick)))
-  possible = Trick.all.filter(trick => solutions.any(folds => uses(level, folds, trick)))
-  Profile { level, solutions, good_openings, opening_count, difficulty, required, possible }
+  tricks = solutions.map(folds => tricks_in(level, folds))
+  required = Trick.all.filter(trick => tricks.all(used => used.has(trick)))
+  possible = Trick.all.filter(trick => tricks.any(used => used.has(trick)))
+  Profile { level, solutions, tricks, good_openings, opening_count, difficulty, required, possible }
+}
+
+fn tricks_in(level: Level, folds: [Fold]) -> TrickSet {
+  claim every trick: Trick { result.has(trick) == uses(level, folds, trick) }
+
+  made = steps(level, folds)
+  TrickSet.of(Trick.all.filter(trick => made.any(step => step.shows(trick))))
 }
 
 pub fn Profile.need(self, trick: Trick) -> Need {

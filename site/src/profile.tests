@@ -22,3 +22,8 @@ test "an opening is counted once, however many solutions begin with it" {
   expect (profile.fold_count(), profile.opening_count) == (2, 6)
   expect profile.difficulty == 233
 }
+
+test "each solution has its own tricks" {
+  expect solved("aab/b..").tricks.map(used => used.list())
+    == [[:tuck, :hold_back, :roll], [:cover_up, :tuck, :hold_back]]
+}
