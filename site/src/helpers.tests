@@ -3,6 +3,7 @@ import random
 import ./fold { Edge, Fold }
 import ./level { Ink, Level, Pair, all_spots }
 import ./notation { read_drafts }
+import ./tricks { Trick }
 
 // Reads rows that are joined by slashes, as in "a.b/b.a".
 pub fn sheet(rows: Str) -> Level {
@@ -39,4 +40,23 @@ pub fn moves(text: Str) -> List<Fold> {
       depth: depth.to_int() else panic("not a number"),
     }
   })
+}
+
+// The levels of the cases in the ticket "Teach one trick at a time".
+pub const lesson_levels: Text = [
+  "Half/abba",
+  "Ends/aabb",
+  "Fan/abbacc",
+  "Fork/..b/aab/...",
+  "Step/abb/acc",
+  "Stack/aabbcc",
+  "Coil/abab",
+  "Gap/.a/../a.",
+  "Sleeve/aab/b..",
+  "Checkers/ab/ba",
+].join("\n\n").replace("/", "\n")
+
+// Each number below 64 stands for a different choice of tricks.
+pub fn tricks_numbered(number: Int) -> List<Trick> {
+  Trick.all.filter(trick => number / Int(2).pow(Int(trick)) % 2 == 1)
 }

@@ -34,6 +34,8 @@ pub fn TrickSet.is_empty(self) -> Bool {
   @bits == 0
 }
 
+pub fn TrickSet.size(self) -> Int { Trick.all.count(trick => @has(trick)) }
+
 pub fn TrickSet.list(self) -> List<Trick> { Trick.all.filter(trick => @has(trick)) }
 
 test "a set has each of its tricks once, in the usual order" (
@@ -42,5 +44,5 @@ test "a set has each of its tricks once, in the usual order" (
 ) {
   rest = TrickSet.of(some_tricks).minus(TrickSet.of(others))
   expect rest.list() == Trick.all.filter(trick => some_tricks.has(trick) and not others.has(trick))
-  expect rest.is_empty() == rest.list().is_empty()
+  expect rest.size() == rest.list().size and rest.is_empty() == rest.list().is_empty()
 }
