@@ -1,4 +1,5 @@
 // The ideas that a solution can use, and that a level can teach.
+import json { Json }
 import ./fold { Fold, legal_folds }
 import ./level { Ink, Level, Spot }
 import ./packet { Packet, solves }
@@ -11,6 +12,8 @@ pub table Trick | label: Str  | meaning: Str {
   hold_back     | "Hold back" | "Match nothing, when another fold would match a pair."
   roll          | "Roll"      | "Fold the same edge twice running."
 }
+
+pub Trick is Json
 
 // One fold of a solution, with the packet on each side of it.
 pub type Step { before: Packet, pub readonly fold: Fold, after: Packet, previous: Fold? }

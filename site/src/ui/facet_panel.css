@@ -3,6 +3,11 @@
 h2 { margin: 0; font-size: 1rem; }
 .hint { margin: 0; color: var(--muted-foreground); font: 0.75rem/1.4 var(--font-sans); }
 
+.hint.danger { color: var(--destructive); }
+
+.known { display: grid; grid-template-columns: repeat(3, auto); gap: 0 0.3rem; margin-top: 0.3rem; }
+.known label { gap: 0.3rem; margin: 0; padding: 0.25rem 0; font-size: 0.85rem; font-weight: 400; white-space: nowrap; }
+
 .matrix {
   display: grid;
   grid-template-columns: 1.3fr 1fr 1fr 1fr;

@@ -5,12 +5,14 @@ import ../profile { Need }
 import ../tricks { Trick }
 import ./browsing
 import ./catalog
+import ./player
 import ./wording { choice_text }
 
 pub view FacetPanel() {
   lengths = List.filled_by(catalog.library.limit, i => Choice.folds(i + 1))
 
   <div class="facets">
+    <KnownTricks/>
     <TrickFacets/>
     <Histogram title="Shortest solution" hint="in folds" choices={lengths + [Choice.unsolved]}/>
     <Histogram
@@ -23,6 +25,26 @@ pub view FacetPanel() {
       choices={List.filled_by(max_pairs, i => Choice.pairs(i + 1))}
     />
   </div>
+}
+
+view KnownTricks() {
+  <section>
+    <h2 id="known-title">"What the player knows"</h2>
+    if player.is_damaged { <p class="hint danger" role="alert">"The saved ticks couldn't be read."</p> }
+    <div class="known" role="group" aria-labelledby="known-title">
+      for trick in Trick.all {
+        <label>
+          <input
+            type="checkbox"
+            aria-label="Knows {trick.label}"
+            checked={player.ticked.has(trick)}
+            on.change={player.set_known(trick, checked)}
+          />
+          {trick.label}
+        </label>
+      }
+    </div>
+  </section>
 }
 
 view TrickFacets() {

@@ -3,12 +3,15 @@ import icons { Icon }
 import ../facets { Order }
 import ../library { Entry }
 import ../picture { Picture }
+import ../roles { role_of }
 import ../tricks { Trick }
 import ./browsing
 import ./catalog
 import ./drawing { Drawing }
 import ./gathering
 import ./layout
+import ./player
+import ./role_badge { RoleBadge }
 import ./wording { choice_text, difficulty_text, mistake_text, verdict }
 
 pub view Gallery() {
@@ -110,6 +113,7 @@ view Tile(entry: Entry, is_selected: Bool) {
         " · {profile.good_openings.size.with_noun("opening", "openings")}"
       }
     </span>
+    if role_of(entry, player.ticked) is some(role) { <RoleBadge role={role}/> }
     <span class="tags">
       for trick in Trick.all if entry.profile?.need(trick) == :required {
         <span class="tag">{trick.label}</span>

@@ -3,6 +3,7 @@ import ../facets { Choice, many_openings }
 import ../fold { Fold }
 import ../library { Entry }
 import ../notation { Mistake }
+import ../roles { Role }
 import ../tricks { Match }
 
 pub const missing_mark = "Not in the library"
@@ -18,6 +19,14 @@ pub fn mistake_text(mistake: Mistake) -> Text { "Line {mistake.line_number}: {mi
 pub fn verdict(entry: Entry) -> Text {
   profile = entry.profile else return choice_text(:unsolved, entry.limit)
   folds_text(profile.fold_count())
+}
+
+pub fn role_text(role: Role) -> Text {
+  match role {
+    :practice => "Practice"
+    :teaches(trick) => "Teaches {trick.label}"
+    :too_soon => "Too soon"
+  }
 }
 
 pub fn choice_text(choice: Choice, limit: Int) -> Text {

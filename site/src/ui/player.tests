@@ -1,0 +1,62 @@
+import test_tabs { BrowserTab, css, wait }
+import ../helpers { lesson_levels }
+import ./fixture { open_studio }
+
+with test_tabs
+
+// Each tile's name, and then its role if it has one.
+fn tiles(tab: BrowserTab) -> List<Text> {
+  List.filled_by(tab.count(css(".tile")), i => {
+    tab.texts(css(".tile:nth-child({i + 1}) :is(.name, .role)")).join(": ")
+  })
+}
+
+fn ticks(tab: BrowserTab) -> List<Trick> {
+  Trick.all.filter(trick => tab.is_checked("Knows {trick.label}"))
+}
+
+test "nothing is known at first, and each solved tile has its role" {
+  tab = open_studio(lesson_levels)
+  expect ticks(tab) == []
+  expect tiles(tab) == [
+    "Half: Teaches Double", "Ends: Practice", "Fan: Teaches Double", "Fork: Too soon",
+    "Step: Too soon", "Stack: Teaches Cover-up", "Coil: Too soon", "Gap: Teaches Tuck",
+    "Sleeve: Too soon", "Checkers",
+  ]
+}
+
+test "a tick outlasts a reload, changes roles but no tag, and can be taken off" {
+  tab = open_studio(lesson_levels)
+  (before, tags) = (tiles(tab), tab.texts(css(".tile .tag")))
+  tab.click("Knows Double")
+  tab.reload()
+  wait(1s)
+  expect ticks(tab) == [:double] and tab.texts(css(".tile .tag")) == tags
+  expect tiles(tab).filter(tile => not before.has(tile))
+    == ["Half: Practice", "Fan: Practice", "Step: Teaches Cover-up"]
+  tab.click("Knows Double")
+  expect ticks(tab) == [] and tiles(tab) == before
+}
+
+test "two tabs tick for one player" {
+  (first, second) = (open_studio(), open_studio())
+  first.click("Knows Roll")
+  second.click("Knows Tuck")
+  wait(1s)
+  expect ticks(first) == [:tuck, :roll] and ticks(second) == [:tuck, :roll]
+}
+
+test "ticks that were damaged are said to be unreadable, until she ticks again" {
+  tab = open_studio()
+  tab.store(:local, "player", `{"known":["tuk"]}`)
+  expect ticks(tab) == [] and tab.is_visible("The saved ticks couldn't be read.")
+  tab.click("Knows Tuck")
+  expect ticks(tab) == [:tuck] and not tab.is_visible("The saved ticks couldn't be read.")
+}
+
+test "the keys still work after a tick" {
+  tab = open_studio()
+  tab.click("Knows Tuck")
+  tab.press("j")
+  expect tab.texts(css(".selected .name")) == ["Ends"]
+}
