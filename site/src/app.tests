@@ -11,6 +11,9 @@ test "the page opens on the sample, solved within four folds" {
   expect tab.texts(css(".summary")) == ["353 distinct levels, with 127 duplicates folded in"]
   expect tab.count(css(".tile")) == 353
   expect tab.count(css(".facts", text: "Unsolved within 4 folds")) == 38
+
+  // Practice, then a lesson in each trick, and then Too soon.
+  expect tab.texts(css(".roles .count")).join(" ") == "80 4 1 4 14 3 0 209"
 }
 
 test "the keys walk through the levels and gather them, but not from the search field" {

@@ -3,15 +3,17 @@ import text_search
 import ./fold { Fold }
 import ./library { Entry }
 import ./profile { Need }
+import ./roles { Role, role_of }
 import ./solver { is_beyond, is_shortest_solution }
+import ./trick_set { TrickSet }
 import ./tricks { Trick, uses }
 
 // Levels with this many good openings, or more, share one choice.
 pub const many_openings = 6
 
-pub type Choice = folds(Int) | unsolved | openings(Int) | pairs(Int) | need(Trick, Need)
+pub type Choice = folds(Int) | unsolved | openings(Int) | pairs(Int) | need(Trick, Need) | role(Role)
 
-type Facet = length | openings | pairs | trick(Trick)
+type Facet = length | openings | pairs | trick(Trick) | role
 
 fn Choice.facet(self) -> Facet {
   match self {
@@ -19,25 +21,27 @@ fn Choice.facet(self) -> Facet {
     :openings(_) => :openings
     :pairs(_) => :pairs
     :need(trick, _) => :trick(trick)
+    :role(_) => :role
   }
 }
 
 spec fn are_alternatives(a: Choice, b: Choice) -> Bool {
   match (a, b) {
     (:folds(_) | :unsolved, :folds(_) | :unsolved) => true
-    (:openings(_), :openings(_)) | (:pairs(_), :pairs(_)) => true
+    (:openings(_), :openings(_)) | (:pairs(_), :pairs(_)) | (:role(_), :role(_)) => true
     (:need(trick, _), :need(other, _)) => trick == other
     else => false
   }
 }
 
 // What each choice tells the designer about a level.
-spec fn is_true_of(choice: Choice, entry: Entry) -> Bool {
+spec fn is_true_of(choice: Choice, entry: Entry, known: TrickSet) -> Bool {
   level = entry.level()
   is_solved = not is_beyond(level, entry.limit)
   match choice {
     :pairs(count) => level.pairs.size == count
     :unsolved => not is_solved
+    :role(role) => role_of(entry, known) == role
     :folds(count) => is_solved and every folds: List<Fold> {
       if is_shortest_solution(level, folds) { folds.size == count }
     }
@@ -57,12 +61,13 @@ spec fn is_true_of(choice: Choice, entry: Entry) -> Bool {
   }
 }
 
-fn Choice.describes(self, entry: Entry) -> Bool {
-  claim result == is_true_of(self, entry)
+fn Choice.describes(self, entry: Entry, known: TrickSet) -> Bool {
+  claim result == is_true_of(self, entry, known)
 
   match (self, entry.profile) {
     (:pairs(count), _) => entry.level().pairs.size == count
     (:unsolved, profile) => profile is none
+    (:role(role), _) => role_of(entry, known) == role
     (_, none) => false
     (:folds(count), some(profile)) => profile.fold_count() == count
     (:openings(count), some(profile)) => min(profile.good_openings.size, many_openings) == count
@@ -81,27 +86,27 @@ pub fn Filter.toggle(edit self, choice: Choice) {
 }
 
 // Choices within a facet are alternatives, and a level has to satisfy every facet that has one.
-pub fn Filter.admits(self, entry: Entry) -> Bool {
+pub fn Filter.admits(self, entry: Entry, known: TrickSet) -> Bool {
   claim result == every choice in @chosen {
-    any other in @chosen { are_alternatives(choice, other) and is_true_of(other, entry) }
+    any other in @chosen { are_alternatives(choice, other) and is_true_of(other, entry, known) }
   }
 
   @chosen.all(
-    choice => @chosen.any(other => other.facet() == choice.facet() and other.describes(entry))
+    choice => @chosen.any(other => other.facet() == choice.facet() and other.describes(entry, known))
   )
 }
 
 // How many levels a choice would show if it were the only one in its facet.
-pub fn Filter.count(self, entries: [Entry], choice: Choice) -> Int {
+pub fn Filter.count(self, entries: [Entry], choice: Choice, known: TrickSet) -> Int {
   claim result == entries.count(entry => {
-    is_true_of(choice, entry) and every wanted in @chosen {
+    is_true_of(choice, entry, known) and every wanted in @chosen {
       are_alternatives(choice, wanted)
-        or any other in @chosen { are_alternatives(wanted, other) and is_true_of(other, entry) }
+        or any other in @chosen { are_alternatives(wanted, other) and is_true_of(other, entry, known) }
     }
   })
 
   alone = Filter { chosen: [choice] + @chosen.filter(other => other.facet() != choice.facet()) }
-  entries.count(entry => alone.admits(entry))
+  entries.count(entry => alone.admits(entry, known))
 }
 
 // A duplicate's name finds the level that it was folded into.

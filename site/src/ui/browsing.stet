@@ -6,6 +6,7 @@ import ../library { Entry }
 import ./catalog
 import ./gathering
 import ./layout
+import ./player
 
 pub var filter = Filter {}
 pub var search = ""
@@ -13,7 +14,7 @@ pub var order = Order.delivered
 var picked: Draft? = none
 
 pub live named = catalog.library.entries.filter(entry => is_named(entry, unicode.trim(@search)))
-pub live shown = @order.arrange(@named.filter(entry => @filter.admits(entry)))
+pub live shown = @order.arrange(@named.filter(entry => @filter.admits(entry, player.ticked)))
 pub live is_narrowed = not @filter.chosen.is_empty() or not @search.is_empty()
 
 // The inspector shows the level that was picked, for as long as that's listed or gathered,
@@ -28,6 +29,8 @@ pub fn pick(draft: Draft) {
   @picked = draft
   layout.bring_up(:details)
 }
+
+pub fn count(choice: Choice) -> Int { @filter.count(@named, choice, player.ticked) }
 
 pub fn toggle(choice: Choice) { @filter.toggle(choice) }
 pub fn set_search(text: Str) { @search = text }

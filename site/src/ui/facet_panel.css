@@ -5,8 +5,8 @@ h2 { margin: 0; font-size: 1rem; }
 
 .hint.danger { color: var(--destructive); }
 
-.known { display: grid; grid-template-columns: repeat(3, auto); gap: 0 0.3rem; margin-top: 0.3rem; }
-.known label { gap: 0.3rem; margin: 0; padding: 0.25rem 0; font-size: 0.85rem; font-weight: 400; white-space: nowrap; }
+.known { display: grid; grid-template-columns: 1fr 1fr; gap: 0 4px; margin-top: 0.3rem; }
+.known label { margin: 0; padding: 0.25rem 0; font-size: 0.85rem; font-weight: 400; }
 
 .matrix {
   display: grid;
@@ -26,12 +26,16 @@ h2 { margin: 0; font-size: 1rem; }
   cursor: help;
 }
 
-.cell, .column { border-radius: 5px; text-align: center; cursor: pointer; }
-.cell { display: block; padding: 0.3rem 0; background: var(--background); box-shadow: inset 0 0 0 1px var(--border); }
+.cell, .option, .column { border-radius: 5px; text-align: center; cursor: pointer; }
+.cell, .option { display: block; padding: 0.3rem 0; background: var(--background); box-shadow: inset 0 0 0 1px var(--border); }
 .cell.required { background: var(--blush); box-shadow: none; color: var(--primary-text); font-weight: 600; }
-.cell:hover:enabled { box-shadow: inset 0 0 0 1px var(--primary); }
-.cell[aria-pressed="true"] { background: var(--primary); color: var(--primary-foreground); }
-.cell:disabled, .column:disabled { opacity: 0.4; cursor: default; }
+:is(.cell, .option):hover:enabled { box-shadow: inset 0 0 0 1px var(--primary); }
+:is(.cell, .option)[aria-pressed="true"] { background: var(--primary); color: var(--primary-foreground); }
+.cell:disabled, .option:disabled, .column:disabled { opacity: 0.4; cursor: default; }
+
+.roles { display: grid; grid-template-columns: auto auto; gap: 4px; margin-top: 0.4rem; }
+.option { display: flex; justify-content: space-between; gap: 0.2rem; padding-inline: 0.35rem; font-size: 0.78rem; text-align: left; white-space: normal; }
+.option .count { order: 1; font-weight: 600; }
 
 .histogram { display: flex; gap: 2px; margin-top: 0.2rem; }
 

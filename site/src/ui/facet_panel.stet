@@ -2,17 +2,19 @@
 import ../facets { Choice, many_openings }
 import ../level { max_pairs }
 import ../profile { Need }
+import ../roles { all_roles }
 import ../tricks { Trick }
 import ./browsing
 import ./catalog
 import ./player
-import ./wording { choice_text }
+import ./wording { choice_text, role_text }
 
 pub view FacetPanel() {
   lengths = List.filled_by(catalog.library.limit, i => Choice.folds(i + 1))
 
   <div class="facets">
     <KnownTricks/>
+    <RoleFacet/>
     <TrickFacets/>
     <Histogram title="Shortest solution" hint="in folds" choices={lengths + [Choice.unsolved]}/>
     <Histogram
@@ -47,6 +49,19 @@ view KnownTricks() {
   </section>
 }
 
+view RoleFacet() {
+  <section>
+    <h2>"Role" <small class="hint">" for a player who knows just those"</small></h2>
+    <div class="roles">
+      for role in all_roles key role {
+        <Toggle class="option" choice={:role(role)} count={browsing.count(:role(role))}>
+          {role_text(role)}
+        </Toggle>
+      }
+    </div>
+  </section>
+}
+
 view TrickFacets() {
   <section>
     <h2>"Trick to teach"</h2>
@@ -58,7 +73,7 @@ view TrickFacets() {
         <span class="trick" tabindex="0" data-tip={trick.meaning}>{trick.label}</span>
         for need in Need.all {
           choice = Choice.need(trick, need)
-          count = browsing.filter.count(browsing.named, choice)
+          count = browsing.count(choice)
           <Toggle class="cell {need.name}" choice={choice} count={count}/>
         }
       }
@@ -67,7 +82,7 @@ view TrickFacets() {
 }
 
 view Histogram(title: Str, choices: List<Choice>, hint: Str = "") {
-  counts = choices.map(choice => browsing.filter.count(browsing.named, choice))
+  counts = choices.map(choice => browsing.count(choice))
   tallest = max(1, counts.max() else 0)
 
   <section>
@@ -106,5 +121,6 @@ fn tick(choice: Choice) -> Text {
     :folds(count) | :openings(count) | :pairs(count) => "{count}"
     :unsolved => "Unsolved"
     :need(_, need) => need.label
+    :role(role) => role_text(role)
   }
 }

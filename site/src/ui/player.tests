@@ -60,3 +60,35 @@ test "the keys still work after a tick" {
   tab.press("j")
   expect tab.texts(css(".selected .name")) == ["Ends"]
 }
+
+fn role_counts(tab: BrowserTab) -> Text { tab.texts(css(".roles .count")).join(" ") }
+
+test "the facet counts each role for the ticks, and its choices add up" {
+  tab = open_studio(lesson_levels)
+  tab.click("Knows Double")
+  tab.reload()
+  wait(1s)
+  expect tab.texts(css(".option")) == [
+    "3 Practice", "2 Teaches Cover-up", "1 Teaches Tuck", "0 Teaches Overhang", "0 Teaches Double",
+    "0 Teaches Hold back", "0 Teaches Roll", "3 Too soon",
+  ]
+
+  expect tab.is_disabled("Teaches Double")
+  for choice in ["Teaches Cover-up", "Teaches Tuck"] { tab.click(choice) }
+  expect tab.texts(css(".tile .name")) == ["Step", "Stack", "Gap"]
+  expect role_counts(tab) == "3 2 1 0 0 0 0 3"
+}
+
+test "a role narrows with the other facets and follows the ticks, which Clear all leaves" {
+  tab = open_studio(lesson_levels)
+  for choice in ["3 folds", "Too soon"] { tab.click(choice) }
+  expect tab.texts(css(".tile .name")) == ["Coil", "Sleeve"]
+  expect role_counts(tab) == "0 1 1 0 0 0 0 2"
+  expect tab.texts(css(".column .count"))[..5].join("") == "02200"
+  tab.click("Knows Tuck")
+  expect tab.texts(css(".tile .name")) == ["Sleeve"]
+  tab.click("Remove Too soon")
+  expect tab.count(css(".tile")) == 4
+  tab.click("Clear all")
+  expect ticks(tab) == [:tuck]
+}

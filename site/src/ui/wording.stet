@@ -37,6 +37,7 @@ pub fn choice_text(choice: Choice, limit: Int) -> Text {
     :openings(count) => count.with_noun("good opening", "good openings")
     :pairs(count) => count.with_noun("pair", "pairs")
     :need(trick, need) => "{trick.label} {need.name}"
+    :role(role) => role_text(role)
   }
 }
 
