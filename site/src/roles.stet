@@ -94,3 +94,25 @@ pub proof fn given_solution_fits_the_role(entry: Entry, known: TrickSet) {
       })
   }
 }
+
+// What the player knows after playing a level.
+pub fn learn(entry: Entry, known: TrickSet) -> TrickSet {
+  if role_of(entry, known) is some(:teaches(trick)) { known.plus(trick) } else { known }
+}
+
+// What the player knows on coming to this position in a run of levels.
+pub fn known_at(run: [Entry], ticked: TrickSet, at: Size) -> TrickSet {
+  require at <= run.size
+
+  if at == 0 { ticked } else { learn(run[at - 1], known_at(run, ticked, at - 1)) }
+}
+
+pub fn role_at(run: [Entry], ticked: TrickSet, at: Size) -> Role? {
+  role_of(run[at], known_at(run, ticked, at))
+}
+
+pub proof fn known_is_ticked_or_taught(run: [Entry], ticked: TrickSet, at: Size, trick: Trick) {
+  require at <= run.size
+  claim known_at(run, ticked, at).has(trick)
+    == (ticked.has(trick) or any earlier in 0..at { role_at(run, ticked, earlier) == :teaches(trick) })
+}

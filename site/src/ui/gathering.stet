@@ -6,9 +6,11 @@ import ../history { History }
 import ../level { Level }
 import ../library { Entry, lacks }
 import ../notation { find_mistake, read_drafts, write_draft }
+import ../roles { role_at }
 import ../sequence { Sequence, max_length }
 import ../tricks { Trick }
 import ./catalog
+import ./player
 import ./wording { fold_text, missing_mark, verdict }
 
 // The levels themselves are saved, so a sequence outlasts any change to the library.
@@ -17,6 +19,7 @@ live drafts = read_drafts(@saved.value) catch _ { [] }
 
 pub live sequence = Sequence.restore(@drafts, catalog.library.limit)
 pub live is_damaged = find_mistake(@saved.value) is not none or @saved.is_unreadable
+pub live roles = List.filled_by(@sequence.entries.size, at => role_at(@sequence.entries, player.ticked, at))
 pub var history = History(@saved.value)
 
 // Whether this is a gathered level whose sheet has left the library.

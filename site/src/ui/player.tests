@@ -92,3 +92,49 @@ test "a role narrows with the other facets and follows the ticks, which Clear al
   tab.click("Clear all")
   expect ticks(tab) == [:tuck]
 }
+
+// Each stair's name, and then its role if it has one.
+pub fn stairs(tab: BrowserTab) -> List<Text> {
+  List.filled_by(tab.count(css(".stair")), i => {
+    tab.texts(css(".run li:nth-child({i + 1}) :is(.label, .role)")).join(": ")
+  })
+}
+
+fn too_soon(tab: BrowserTab) -> Text { tab.texts(css(".too-soon")).join("") }
+
+fn open_with_five_gathered() -> BrowserTab {
+  tab = open_studio(lesson_levels)
+  for name in ["Half", "Fork", "Step", "Stack", "Checkers"] { tab.click("Gather {name}") }
+  tab
+}
+
+test "in the tray the player also knows what earlier levels teach, within the limit" {
+  tab = open_with_five_gathered()
+  expect stairs(tab) == [
+    "Half: Teaches Double",
+    "Fork: Too soon",
+    "Step: Teaches Cover-up",
+    "Stack: Practice",
+    "Checkers",
+  ]
+
+  expect too_soon(tab) == "1 too soon" and tiles(tab).has("Step: Too soon")
+  tab.click("Take out Half")
+  expect stairs(tab) == ["Fork: Too soon", "Step: Too soon", "Stack: Teaches Cover-up", "Checkers"]
+  expect too_soon(tab) == "2 too soon"
+  tab.click("Limit of 2 folds")
+  wait(1s)
+  expect stairs(tab) == ["Fork: Too soon", "Step: Too soon", "Stack", "Checkers"]
+  expect too_soon(tab) == "2 too soon"
+}
+
+test "the tray's roles follow a drag and a tick" {
+  tab = open_studio(lesson_levels)
+  for name in ["Half", "Step"] { tab.click("Gather {name}") }
+  expect stairs(tab) == ["Half: Teaches Double", "Step: Teaches Cover-up"] and too_soon(tab) == ""
+  tab.focus("Move Half")
+  for key in ["space", "right", "space"] { tab.press(key) }
+  expect stairs(tab) == ["Step: Too soon", "Half: Teaches Double"] and too_soon(tab) == "1 too soon"
+  tab.click("Knows Cover-up")
+  expect stairs(tab) == ["Step: Teaches Double", "Half: Practice"] and too_soon(tab) == ""
+}

@@ -8,7 +8,9 @@
   background: var(--card);
 }
 
-.about { padding: 0.5rem 0 0.5rem 1.25rem; }
+/* It keeps to the bottom, so that Undo stays put however tall the stairs are. */
+.about { align-self: end; padding: 0.5rem 0 1rem 1.25rem; }
+.title { display: flex; align-items: center; gap: 0.5rem; white-space: nowrap; }
 h2 { margin: 0; font-size: 1rem; }
 .trend { margin: 0 0 0.5rem; color: var(--muted-foreground); font-size: 0.8rem; }
 .trend .link { font-size: inherit; }
@@ -46,7 +48,7 @@ h2 { margin: 0; font-size: 1rem; }
 .dips { --fill: #d9a441; }
 .label { display: block; width: 100%; overflow: hidden; font-weight: 600; text-align: center; text-overflow: ellipsis; white-space: nowrap; }
 .grade { color: var(--muted-foreground); }
-.missing { display: block; margin-top: 2px; padding: 2px 0.5rem; font-size: 0.7rem; line-height: 1.1; white-space: normal; }
+.stair :global(.badge) { display: block; margin-top: 2px; padding: 2px 0.3rem; font-size: 0.75rem; line-height: 1.1; white-space: normal; }
 .remove { position: absolute; top: 0; right: 0; display: grid; place-items: center; width: 20px; height: 22px; font-size: 0.75rem; cursor: pointer; }
 .remove:hover { color: var(--primary-text); }
 
@@ -56,14 +58,12 @@ h2 { margin: 0; font-size: 1rem; }
   /* The buttons go under the stairs, so that Undo stays put while those come and go. */
   .about { order: 1; display: grid; grid-template-columns: 1fr auto; align-items: center; padding: 0.4rem 0.25rem 0.3rem 1rem; }
   h2 { font-size: 0.9rem; }
-  .trend { grid-area: 2 / 1 / auto / -1; margin: 0; }
-  .actions { gap: 0; }
+  .trend { grid-area: 2 / 1; margin: 0; }
+  .actions { grid-area: 1 / -2 / 3; align-self: end; gap: 0; }
   .invitation { display: none; }
 }
 
-/* A phone has no room for the buttons beside the heading, so they get the second row. */
-@media (max-width: 440px) {
-  .about { grid-template-columns: auto 1fr; align-items: baseline; gap: 0.3rem 0.6rem; }
-  .trend { grid-area: auto; }
-  .actions { grid-column: 1 / -1; gap: 0.2rem; }
+/* A phone has no room for the buttons beside the heading, so they get a row of their own. */
+@media (max-width: 640px) {
+  .actions { grid-area: 3 / 1 / auto / -1; gap: 0.2rem; margin-top: 0.3rem; }
 }

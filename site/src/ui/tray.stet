@@ -7,6 +7,7 @@ import ../solver { max_limit }
 import ./browsing
 import ./drawing { Drawing }
 import ./gathering
+import ./role_badge { RoleBadge }
 import ./wording { difficulty_text, missing_mark }
 
 pub view Tray() {
@@ -37,9 +38,15 @@ pub view Tray() {
 
 view Summary(count: Int) {
   unsolved = gathering.sequence.entries.count(entry => entry.profile is none)
+  too_soon = gathering.roles.count(role => role == :too_soon)
 
   <div class="about">
-    <h2>"Your sequence"</h2>
+    <div class="title">
+      <h2>"Your sequence"</h2>
+      <span class="too-soon" role="status">
+        if too_soon > 0 { <span class="badge warning">"{too_soon} too soon"</span> }
+      </span>
+    </div>
     <p class="trend" role="status">
       if gathering.is_damaged {
         <span class="danger">"What was saved couldn't be read."</span>
@@ -97,6 +104,7 @@ view Stair(entry: Entry) {
       {difficulty.map(difficulty_text) else "Unsolved"}
       if dips { " ↓" }
     </span>
+    if gathering.roles[at] is some(role) { <RoleBadge role={role}/> }
     if gathering.is_missing(entry.level()) {
       <span class="missing badge warning">{missing_mark}</span>
     }
