@@ -11,7 +11,13 @@ import ./tricks { Trick, uses }
 // Levels with this many good openings, or more, share one choice.
 pub const many_openings = 6
 
-pub type Choice = folds(Int) | unsolved | openings(Int) | pairs(Int) | need(Trick, Need) | role(Role)
+pub type Choice =
+  | folds(Int)
+  | unsolved
+  | openings(Int)
+  | pairs(Int)
+  | need(Trick, Need)
+  | role(Role)
 
 type Facet = length | openings | pairs | trick(Trick) | role
 
@@ -88,11 +94,15 @@ pub fn Filter.toggle(edit self, choice: Choice) {
 // Choices within a facet are alternatives, and a level has to satisfy every facet that has one.
 pub fn Filter.admits(self, entry: Entry, known: TrickSet) -> Bool {
   claim result == every choice in @chosen {
-    any other in @chosen { are_alternatives(choice, other) and is_true_of(other, entry, known) }
+    any other in @chosen {
+      are_alternatives(choice, other) and is_true_of(other, entry, known)
+    }
   }
 
   @chosen.all(
-    choice => @chosen.any(other => other.facet() == choice.facet() and other.describes(entry, known))
+    choice => @chosen.any(
+      other => other.facet() == choice.facet() and other.describes(entry, known)
+    )
   )
 }
 
@@ -100,8 +110,9 @@ pub fn Filter.admits(self, entry: Entry, known: TrickSet) -> Bool {
 pub fn Filter.count(self, entries: [Entry], choice: Choice, known: TrickSet) -> Int {
   claim result == entries.count(entry => {
     is_true_of(choice, entry, known) and every wanted in @chosen {
-      are_alternatives(choice, wanted)
-        or any other in @chosen { are_alternatives(wanted, other) and is_true_of(other, entry, known) }
+      are_alternatives(choice, wanted) or any other in @chosen {
+        are_alternatives(wanted, other) and is_true_of(other, entry, known)
+      }
     }
   })
 

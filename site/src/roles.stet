@@ -114,5 +114,6 @@ pub fn role_at(run: [Entry], ticked: TrickSet, at: Size) -> Role? {
 pub proof fn known_is_ticked_or_taught(run: [Entry], ticked: TrickSet, at: Size, trick: Trick) {
   require at <= run.size
   claim known_at(run, ticked, at).has(trick)
-    == (ticked.has(trick) or any earlier in 0..at { role_at(run, ticked, earlier) == :teaches(trick) })
+    == (ticked.has(trick)
+      or any earlier in 0..at { role_at(run, ticked, earlier) == :teaches(trick) })
 }

@@ -160,6 +160,13 @@ pub fn Sequence.has(self, level: Level) -> Bool {
   @entries.any(entry => turn_between(entry.level(), level) is not none)
 }
 
+pub fn Sequence.position_of(self, level: Level) -> Size? {
+  claim (result is not none) == @has(level)
+  claim if result is some(at) { are_twins(@entries[at].level(), level) }
+
+  @entries.find_where(entry => turn_between(entry.level(), level) is not none)
+}
+
 // Whether the level at this position is easier than the one before it.
 pub fn Sequence.dips_at(self, at: Size) -> Bool {
   0 < at < @entries.size and rank(@entries[at]) < rank(@entries[at - 1])

@@ -32,7 +32,9 @@ pub view FacetPanel() {
 view KnownTricks() {
   <section>
     <h2 id="known-title">"What the player knows"</h2>
-    if player.is_damaged { <p class="hint danger" role="alert">"The saved ticks couldn't be read."</p> }
+    if player.is_damaged {
+      <p class="hint danger" role="alert">"The saved ticks couldn't be read."</p>
+    }
     <div class="known" role="group" aria-labelledby="known-title">
       for trick in Trick.all {
         <label>

@@ -6,12 +6,13 @@ import ../history { History }
 import ../level { Level }
 import ../library { Entry, lacks }
 import ../notation { find_mistake, read_drafts, write_draft }
-import ../roles { role_at }
+import ../roles { given_solution, known_at, role_at, role_of }
 import ../sequence { Sequence, max_length }
+import ../trick_set { TrickSet }
 import ../tricks { Trick }
 import ./catalog
 import ./player
-import ./wording { fold_text, missing_mark, verdict }
+import ./wording { fold_text, missing_mark, role_text, verdict }
 
 // The levels themselves are saved, so a sequence outlasts any change to the library.
 live saved = storage.slot("sequence", "", on.outside_change: forget_steps())
@@ -19,11 +20,20 @@ live drafts = read_drafts(@saved.value) catch _ { [] }
 
 pub live sequence = Sequence.restore(@drafts, catalog.library.limit)
 pub live is_damaged = find_mistake(@saved.value) is not none or @saved.is_unreadable
-pub live roles = List.filled_by(@sequence.entries.size, at => role_at(@sequence.entries, player.ticked, at))
+
+pub live roles =
+  List.filled_by(@sequence.entries.size, at => role_at(@sequence.entries, player.ticked, at))
+
 pub var history = History(@saved.value)
 
 // Whether this is a gathered level whose sheet has left the library.
 pub fn is_missing(level: Level) -> Bool { @sequence.has(level) and lacks(catalog.batch, level) }
+
+// What the player knows on meeting this level, which is more than the ticks if it follows a lesson.
+pub fn known_before(level: Level) -> TrickSet {
+  at = @sequence.position_of(level) else return player.ticked
+  known_at(@sequence.entries, player.ticked, at)
+}
 
 pub fn toggle(entry: Entry) {
   if @sequence.has(entry.level()) {
@@ -84,10 +94,13 @@ fn notes(entry: Entry) -> Text {
   if is_missing(entry.level()) { text.add("# {missing_mark}\n") }
   text.add("# {verdict(entry)}\n")
   profile = entry.profile else return text
+  known = known_before(entry.level())
+  if role_of(entry, known) is some(role) { text.add("# {role_text(role)}\n") }
   for trick in Trick.all {
     if profile.need(trick) == :required { text.add("# Requires: {trick.label}\n") }
   }
 
-  for i, fold in profile.solutions[0] { text.add("# {i + 1}. {fold_text(fold)}\n") }
+  folds = profile.solutions[given_solution(profile, known)]
+  for i, fold in folds { text.add("# {i + 1}. {fold_text(fold)}\n") }
   text
 }

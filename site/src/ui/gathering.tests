@@ -35,6 +35,7 @@ test "a gathered level that she has redrawn is marked in the tray, its details a
     Kite
     abba
     # 1 fold
+    # Teaches Double
     # Requires: Double
     # 1. Fold the left 2 columns over
 
@@ -42,6 +43,7 @@ test "a gathered level that she has redrawn is marked in the tray, its details a
     aabb
     # Not in the library
     # 2 folds
+    # Practice
     # 1. Fold the left column over
     # 2. Fold the right column over
 

@@ -3,13 +3,16 @@ import icons { Icon }
 import widgets/tabs
 import ../library { Entry }
 import ../profile { Profile }
+import ../roles { given_solution, role_of }
+import ../trick_set { TrickSet }
 import ./browsing
 import ./evidence { Evidence, Twins }
 import ./gathering
 import ./playtest { Playtest }
 import ./preview { Preview }
+import ./role_badge { RoleBadge }
 import ./stage { Stage }
-import ./wording { difficulty_text, folds_text, missing_mark, verdict }
+import ./wording { difficulty_text, folds_text, missing_mark, unknown_text, verdict }
 
 table Mode | label: Str {
   watching | "Solutions"
@@ -20,7 +23,9 @@ var mode = Mode.watching
 
 pub view Inspector() {
   if browsing.selected is some(entry) {
+    known = gathering.known_before(entry.level())
     <Heading entry={entry}/>
+    <Teaching entry={entry} known={known}/>
     <tabs.Tabs
       id="mode"
       aria-label="Mode"
@@ -33,7 +38,10 @@ pub view Inspector() {
     <tabs.Panel id="mode" class="bench">
       match (@mode, entry.profile) {
         (:playing, _) => <Playtest key={entry.level()} entry={entry}/>
-        (:watching, some(profile)) => <Solutions key={profile.level} profile={profile}/>
+        (:watching, some(profile)) => {
+          given = given_solution(profile, known)
+          <Solutions key={(profile.level, given)} profile={profile} given={given}/>
+        }
         (:watching, none) => <Unsolved entry={entry}/>
       }
     </tabs.Panel>
@@ -70,6 +78,22 @@ view Heading(entry: Entry) {
   </header>
 }
 
+view Teaching(entry: Entry, known: TrickSet) {
+  profile = entry.profile else return
+  role = role_of(entry, known) else return
+  given = given_solution(profile, known)
+
+  <div class="teaching">
+    <p>
+      <RoleBadge role={role}/>
+      if gathering.sequence.has(entry.level()) { " at its place in your sequence" }
+    </p>
+    <p class="unknown">
+      "Solution {given + 1} uses {unknown_text(profile.tricks[given].minus(known).list())}."
+    </p>
+  </div>
+}
+
 view Unsolved(entry: Entry) {
   <Stage level={entry.level()} folds={[]} is_animated={false} next={none}/>
   <p class="note">
@@ -78,8 +102,8 @@ view Unsolved(entry: Entry) {
   </p>
 }
 
-view Solutions(profile: Profile) {
-  var index: Size = 0
+view Solutions(profile: Profile, given: Size) {
+  var index = given
   live count = profile.solutions.size
 
   fn show(position: Size) {

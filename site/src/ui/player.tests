@@ -1,6 +1,6 @@
 import test_tabs { BrowserTab, css, wait }
 import ../helpers { lesson_levels }
-import ./fixture { open_studio }
+import ./fixture { open_studio, save_levels }
 
 with test_tabs
 
@@ -138,3 +138,64 @@ test "the tray's roles follow a drag and a tick" {
   tab.click("Knows Cover-up")
   expect stairs(tab) == ["Step: Teaches Double", "Half: Practice"] and too_soon(tab) == ""
 }
+
+fn details(tab: BrowserTab) -> List<Text> { tab.texts(css(".teaching p, .pager")) }
+
+test "the details give the role in the sequence for as long as the level is gathered" {
+  tab = open_with_five_gathered()
+  tab.click("Step")
+  expect details(tab)[..2] == [
+    "Teaches Cover-up at its place in your sequence",
+    "Solution 1 uses 1 unknown trick: Cover-up.",
+  ]
+
+  tab.click("Take out Step")
+  expect details(tab)[..2] == ["Too soon", "Solution 1 uses 2 unknown tricks: Cover-up, Double."]
+  tab.click("Checkers")
+  expect details(tab) == []
+}
+
+test "a level that's gathered in another orientation still has its role in the sequence" {
+  tab = open_with_five_gathered()
+  save_levels(tab, "Stair\nbba\ncca")
+  wait(1s)
+  expect tiles(tab) == ["Stair: Too soon"]
+  expect details(tab)[0] == "Teaches Cover-up at its place in your sequence"
+}
+
+test "the preview opens on the first solution with the fewest unknown tricks" {
+  tab = open_studio(lesson_levels)
+  tab.click("Fork")
+  expect details(tab)
+    == ["Too soon", "Solution 1 uses 1 unknown trick: Cover-up.", "Solution 1 of 6"]
+  tab.click("Knows Overhang")
+  expect details(tab) == ["Practice", "Solution 2 uses no unknown trick.", "Solution 2 of 6"]
+  expect tab.texts(css(".move")) == ["Fold the left column over", "Fold the bottom 2 rows over"]
+  expect tab.texts(css(".tricks .avoidable"))[..2] == ["Cover-up", "Overhang"]
+  tab.click("Previous solution")
+  expect details(tab) == ["Practice", "Solution 2 uses no unknown trick.", "Solution 1 of 6"]
+}
+
+test "an earlier lesson changes the solution that's previewed and downloaded" {
+  tab = open_studio(lesson_levels)
+  for press in ["Knows Tuck", "Gather Sleeve", "Sleeve"] { tab.click(press) }
+  expect tab.is_visible("Solution 1 of 2")
+  tab.click("Gather Stack")
+  expect tab.is_visible("Solution 2 of 2")
+  tab.click("Download")
+  expect tab.downloads()[0].text().ends_with(sleeve_after_stack)
+}
+
+pub const sleeve_after_stack = """
+  Sleeve
+  aab
+  b..
+  # 3 folds
+  # Teaches Hold back
+  # Requires: Tuck
+  # Requires: Hold back
+  # 1. Fold the top row over
+  # 2. Fold the left column over
+  # 3. Fold the right column over
+
+  """

@@ -120,6 +120,7 @@ test "the download has each level with its solution" {
     Half
     abba
     # 1 fold
+    # Teaches Double
     # Requires: Double
     # 1. Fold the left 2 columns over
 
@@ -136,7 +137,8 @@ test "the download doesn't require a trick that only some solutions use" {
   tab = open_studio("Boat\naa.")
   tab.click("Gather Boat")
   tab.click("Download")
-  expect tab.downloads()[0].text() == "Boat\naa.\n# 1 fold\n# 1. Fold the left column over\n"
+  expect tab.downloads()[0].text()
+    == "Boat\naa.\n# 1 fold\n# Practice\n# 1. Fold the left column over\n"
 }
 
 test "the download has every required trick, and the folds in the order that solves the level" {
@@ -148,6 +150,7 @@ test "the download has every required trick, and the folds in the order that sol
     aab
     b..
     # 3 folds
+    # Too soon
     # Requires: Tuck
     # Requires: Hold back
     # 1. Fold the top row over

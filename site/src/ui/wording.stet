@@ -4,7 +4,7 @@ import ../fold { Fold }
 import ../library { Entry }
 import ../notation { Mistake }
 import ../roles { Role }
-import ../tricks { Match }
+import ../tricks { Match, Trick }
 
 pub const missing_mark = "Not in the library"
 
@@ -27,6 +27,12 @@ pub fn role_text(role: Role) -> Text {
     :teaches(trick) => "Teaches {trick.label}"
     :too_soon => "Too soon"
   }
+}
+
+pub fn unknown_text(tricks: [Trick]) -> Text {
+  if tricks.is_empty() { return "no unknown trick" }
+  count = tricks.size.with_noun("unknown trick", "unknown tricks")
+  "{count}: {tricks.map(trick => "{trick.label}").join(", ")}"
 }
 
 pub fn choice_text(choice: Choice, limit: Int) -> Text {
