@@ -56,6 +56,20 @@ pub const lesson_levels: Text = [
   "Checkers/ab/ba",
 ].join("\n\n").replace("/", "\n")
 
+// Each of the first six needs the trick that the one before teaches, and the sixth teaches Overhang.
+// The last three practice that, in 3, 4 and 5 folds.
+pub const long_course: Text = [
+  "Double/ba/ba",
+  "Cover/caa/cbb",
+  "Tucked/.a/cc/b./ba",
+  "Rolled/a/b/a/b",
+  "Held/aba/cbc",
+  "Hung/.c/bb/dd/aa/.c",
+  "Three/...../...../abb../...../a....",
+  "Four/bba/..c/a.c",
+  "Five/cc.b/.da./..a./..../.db.",
+].join("\n\n").replace("/", "\n")
+
 // Each number below 64 stands for a different choice of tricks.
 pub fn tricks_numbered(number: Int) -> List<Trick> {
   Trick.all.filter(trick => number / Int(2).pow(Int(trick)) % 2 == 1)

@@ -14,14 +14,14 @@ pub type Sequence { pub readonly entries: List<Entry> }
     every j, b in @entries { i == j or not are_twins(a.level(), b.level()) }
   }
 
-spec fn are_different(entries: [Entry]) -> Bool {
+pub spec fn are_different(entries: [Entry]) -> Bool {
   every i, a in entries {
     every j, b in entries { i == j or not are_twins(a.level(), b.level()) }
   }
 }
 
 // An unsolved level takes more folds than the limit, so it's harder than any that's solved.
-fn rank(entry: Entry) -> Int { entry.profile?.difficulty else (100 * (entry.limit + 1)) }
+pub fn rank(entry: Entry) -> Int { entry.profile?.difficulty else (100 * (entry.limit + 1)) }
 
 // A solved level ranks below any that takes more folds, or that's unsolved.
 pub proof fn more_folds_rank_higher(easy: Entry, hard: Entry) {
@@ -41,6 +41,15 @@ pub proof fn rank_follows_difficulty(a: Entry, b: Entry) {
 }
 
 pub fn Sequence.new() -> Sequence { Sequence { entries: [] } }
+
+// Keeps the levels in the order that they're given.
+pub fn Sequence.of(entries: [Entry]) -> Sequence {
+  claim if entries.size <= max_length and are_different(entries) { result.entries == entries }
+
+  var sequence = Sequence()
+  for entry in entries { sequence.insert(sequence.entries.size, entry) }
+  sequence
+}
 
 // Solves saved levels again, and keeps their order.
 pub fn Sequence.restore(drafts: [Draft], limit: Limit) -> Sequence {
