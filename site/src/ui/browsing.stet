@@ -14,7 +14,8 @@ pub var order = Order.delivered
 var picked: Draft? = none
 
 pub live named = catalog.library.entries.filter(entry => is_named(entry, unicode.trim(@search)))
-pub live shown = @order.arrange(@named.filter(entry => @filter.admits(entry, player.ticked)))
+pub live shown_as_delivered = @named.filter(entry => @filter.admits(entry, player.ticked))
+pub live shown = @order.arrange(@shown_as_delivered)
 pub live is_narrowed = not @filter.chosen.is_empty() or not @search.is_empty()
 
 // The inspector shows the level that was picked, for as long as that's listed or gathered,

@@ -6,6 +6,7 @@ import ../history { History }
 import ../level { Level }
 import ../library { Entry, lacks }
 import ../notation { find_mistake, read_drafts, write_draft }
+import ../plan { plan }
 import ../roles { given_solution, known_at, role_at, role_of }
 import ../sequence { Sequence, max_length }
 import ../trick_set { TrickSet }
@@ -51,6 +52,13 @@ pub fn sort() { change((edit it) => it.sort()) }
 
 pub fn suggest(candidates: [Entry]) { start_over(Sequence.suggest(candidates)) }
 pub fn clear() { start_over(Sequence()) }
+
+pub fn plan_lesson(candidates: [Entry], goal: Trick) {
+  match plan(candidates, player.ticked, goal) {
+    some(planned) => start_over(planned)
+    none => toasts.show("{goal.label} can't be taught from the levels shown.", kind: :warning)
+  }
+}
 
 // Another tab may have saved without this one having heard yet, so these two look first.
 pub fn undo() {

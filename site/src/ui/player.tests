@@ -94,7 +94,7 @@ test "a role narrows with the other facets and follows the ticks, which Clear al
 }
 
 // Each stair's name, and then its role if it has one.
-pub fn stairs(tab: BrowserTab) -> List<Text> {
+fn stairs(tab: BrowserTab) -> List<Text> {
   List.filled_by(tab.count(css(".stair")), i => {
     tab.texts(css(".run li:nth-child({i + 1}) :is(.label, .role)")).join(": ")
   })
@@ -186,7 +186,7 @@ test "an earlier lesson changes the solution that's previewed and downloaded" {
   expect tab.downloads()[0].text().ends_with(sleeve_after_stack)
 }
 
-pub const sleeve_after_stack = """
+const sleeve_after_stack = """
   Sleeve
   aab
   b..
@@ -199,3 +199,80 @@ pub const sleeve_after_stack = """
   # 3. Fold the right column over
 
   """
+
+fn plan_for(tab: BrowserTab, trick: Str) -> Text {
+  tab.click("Plan a lesson")
+  tab.click("Teach {trick}")
+  gathered(tab)
+}
+
+fn gathered(tab: BrowserTab) -> Text { tab.texts(css(".stair .label")).join(", ") }
+
+test "a plan replaces the sequence, and is the same however the library is sorted" {
+  tab = open_studio(lesson_levels)
+  tab.type("Order", each("As delivered", "Hardest first"))
+  expect plan_for(tab, "Cover-up") == "Stack"
+  expect plan_for(tab, "Double") == "Half, Fan"
+  expect plan_for(tab, "Roll") == "Gap, Coil"
+  expect plan_for(tab, "Hold back") == "Gap, Coil, Sleeve"
+  expect stairs(tab) == ["Gap: Teaches Tuck", "Coil: Teaches Roll", "Sleeve: Teaches Hold back"]
+  tab.click("Knows Double")
+  expect plan_for(tab, "Cover-up") == "Step, Stack"
+}
+
+test "a planned lesson is previewed and downloaded with the solution that keeps to the plan" {
+  tab = open_studio(lesson_levels)
+  tab.click("Knows Tuck")
+  expect plan_for(tab, "Hold back") == "Stack, Sleeve"
+  tab.click("Show Sleeve")
+  expect tab.is_visible("Solution 2 of 2")
+  tab.click("Download")
+  expect tab.downloads()[0].text().ends_with(sleeve_after_stack)
+}
+
+test "a plan is a step for Undo, but not one that fails or changes nothing, and nor is a tick" {
+  tab = open_studio(lesson_levels)
+  tab.click("Gather Ends")
+  for trick in ["Double", "Double", "Overhang"] { expect plan_for(tab, trick) == "Half, Fan" }
+  expect tab.has_text(css(".toast"), "Overhang can't be taught from the levels shown.")
+  tab.click("Knows Tuck")
+  expect gathered(tab) == "Half, Fan"
+  tab.click("Undo")
+  expect gathered(tab) == "Ends" and tab.is_disabled("Undo")
+}
+
+test "a plan uses only the levels shown, as they're now drawn" {
+  refusal = "Roll can't be taught from the levels shown."
+  tab = open_studio(lesson_levels)
+  tab.click("Roll required")
+  expect tab.texts(css(".tile .name")) == ["Coil"]
+  expect plan_for(tab, "Roll") == "" and tab.has_text(css(".toast"), refusal)
+  tab.click("Clear all")
+  save_levels(tab, lesson_levels.replace(".a\n..\na.", "..a\n...\n.a."))
+  wait(10s)
+  expect tab.count(css(".toast")) == 0
+  expect plan_for(tab, "Roll") == "" and tab.has_text(css(".toast"), refusal)
+  expect plan_for(tab, "Hold back") == "Stack, Gap, Sleeve"
+  tab.type("Find by name", "Fan")
+  expect plan_for(tab, "Double") == "Fan"
+}
+
+test "only unknown tricks are offered, and none while the library is being solved" {
+  tab = open_studio()
+  tab.click("Limit of 3 folds")
+  expect tab.is_disabled("Plan a lesson")
+  wait(1s)
+  for trick in Trick.all[..4] { tab.click("Knows {trick.label}") }
+  tab.click("Plan a lesson")
+  expect tab.texts(css("[role=menuitem]")) == ["Teach Hold back", "Teach Roll"]
+  tab.press("escape")
+  for trick in Trick.all[4..] { tab.click("Knows {trick.label}") }
+  expect tab.is_disabled("Plan a lesson")
+}
+
+test "a letter that's typed in the menu doesn't gather a level" {
+  tab = open_studio(lesson_levels)
+  tab.click("Plan a lesson")
+  for key in ["j", "a"] { tab.press(key) }
+  expect gathered(tab) == "" and tab.texts(css(".selected .name")) == ["Half"]
+}

@@ -14,6 +14,7 @@
 h2 { margin: 0; font-size: 1rem; }
 .trend { margin: 0 0 0.5rem; color: var(--muted-foreground); font-size: 0.8rem; }
 .trend .link { font-size: inherit; }
+.planner { margin-bottom: 0.3rem; }
 .actions { display: flex; gap: 0.2rem; }
 .actions .ghost { padding-inline: 0.4rem; }
 
@@ -48,7 +49,7 @@ h2 { margin: 0; font-size: 1rem; }
 .dips { --fill: #d9a441; }
 .label { display: block; width: 100%; overflow: hidden; font-weight: 600; text-align: center; text-overflow: ellipsis; white-space: nowrap; }
 .grade { color: var(--muted-foreground); }
-.stair :global(.badge) { display: block; margin-top: 2px; padding: 2px 0.3rem; font-size: 0.75rem; line-height: 1.1; white-space: normal; }
+.stair :global(.badge) { display: block; margin-top: 2px; padding: 2px 0.3rem; font-size: 0.75rem; line-height: 1.1; white-space: normal; text-wrap: balance; }
 .remove { position: absolute; top: 0; right: 0; display: grid; place-items: center; width: 20px; height: 22px; font-size: 0.75rem; cursor: pointer; }
 .remove:hover { color: var(--primary-text); }
 
@@ -59,11 +60,7 @@ h2 { margin: 0; font-size: 1rem; }
   .about { order: 1; display: grid; grid-template-columns: 1fr auto; align-items: center; padding: 0.4rem 0.25rem 0.3rem 1rem; }
   h2 { font-size: 0.9rem; }
   .trend { grid-area: 2 / 1; margin: 0; }
-  .actions { grid-area: 1 / -2 / 3; align-self: end; gap: 0; }
+  .planner { grid-area: 1 / 2 / 3; margin: 0 0.5rem 0 0.3rem; }
+  .actions { grid-area: 3 / 1 / auto / -1; margin-top: 0.3rem; }
   .invitation { display: none; }
-}
-
-/* A phone has no room for the buttons beside the heading, so they get a row of their own. */
-@media (max-width: 640px) {
-  .actions { grid-area: 3 / 1 / auto / -1; gap: 0.2rem; margin-top: 0.3rem; }
 }

@@ -1,12 +1,16 @@
 // The gathered sequence, drawn as a staircase of difficulty.
 import icons { Icon }
 import extra/sortable { Sortable }
+import widgets/menus
 import ../library { Entry }
 import ../picture { Picture }
 import ../solver { max_limit }
+import ../tricks { Trick }
 import ./browsing
+import ./catalog
 import ./drawing { Drawing }
 import ./gathering
+import ./player
 import ./role_badge { RoleBadge }
 import ./wording { difficulty_text, missing_mark }
 
@@ -17,8 +21,8 @@ pub view Tray() {
     <Summary count={entries.size}/>
     if entries.is_empty() {
       <p class="invitation">
-        "Press + on a level to gather it here, in order of difficulty. Or choose a trick, and "
-        "Suggest picks a rising run from the levels shown."
+        "Press + on a level to gather it here, in order of difficulty. Or let Suggest pick a "
+        "rising run from the levels shown, or plan a lesson in one trick."
       </p>
     } else {
       <Sortable
@@ -62,6 +66,7 @@ view Summary(count: Int) {
         "{count.with_noun("level", "levels")} so far"
       }
     </p>
+    <Planner/>
     <div class="actions">
       <button
         class="small"
@@ -84,6 +89,26 @@ view Summary(count: Int) {
         "Undo"
       </button>
     </div>
+  </div>
+}
+
+view Planner() {
+  unknown = Trick.all.filter(trick => not player.ticked.has(trick))
+
+  // Until the library is solved, it's too early to say that a trick can't be taught.
+  <div class="planner">
+    <menus.Menu
+      class="small"
+      popup_label="Trick to teach"
+      disabled={catalog.is_solving or unknown.is_empty()}
+    >
+      view label() { <Icon name={icons.graduation_cap}/>"Plan a lesson" }
+      for trick in unknown {
+        <menus.MenuItem on.click={gathering.plan_lesson(browsing.shown_as_delivered, trick)}>
+          "Teach {trick.label}"
+        </menus.MenuItem>
+      }
+    </menus.Menu>
   </div>
 }
 

@@ -192,13 +192,14 @@ fn pass_time(tab: BrowserTab, choice: Int) {
     1 => tab.click("Limit of 4 folds")
     2 => store_levels(tab, "Sleeve\naab\nb..\n\nCheckers\nab\nba\n\nBoat\naa.")
     3 => store_levels(tab, levels)
+    4 => tab.click("Knows Tuck")
     else => tab.type("Find by name", if tab.value("Find by name") == "" { "e" } else { "" })
   }
 
   wait(1m)
 }
 
-test "whatever she does, Undo goes back a Suggest or a Clear at a time, to her last change" {
+test "whatever she does, Undo goes back one Suggest, plan or Clear at a time, to her last change" {
   set_time_limit(120s)
   var rng = random.new(each(0..4)), replaced = List<List<Text>>()
   (other, tab) = (open_studio(), open_studio())
@@ -219,9 +220,10 @@ test "whatever she does, Undo goes back a Suggest or a Clear at a time, to her l
         continue
       }
       else => {
-        if rng.chance(0.5) { pass_time(tab, rng.below(6)) }
-        press = ["Suggest", "Suggest", "Clear"][rng.below(3)]
+        if rng.chance(0.5) { pass_time(tab, rng.below(7)) }
+        press = ["Suggest", "Suggest", "Clear", "Plan a lesson"][rng.below(4)]
         if tab.is_enabled(press) { tab.click(press) }
+        if press == "Plan a lesson" { tab.click(["Teach Double", "Teach Roll"][rng.below(2)]) }
         if gathered(tab) != before { replaced.push(before) }
         expect can_undo(tab) == not replaced.is_empty()
         continue
