@@ -84,7 +84,8 @@ test "the keys do nothing in the search field, the editor or the help, at either
 test "the help opens and closes" {
   tab = open_studio()
   tab.click("How it works")
-  expect tab.is_visible("The puzzle")
+  expect tab.is_visible("The puzzle") and tab.is_visible("Planning a lesson")
+  expect tab.texts(css(".help .role")) == ["Practice", "Teaches Tuck", "Too soon"]
   tab.press("escape")
   expect not tab.is_visible("The puzzle")
 }

@@ -2,6 +2,7 @@
 import widgets/dialog
 import widgets/shortcuts { Command }
 import ../tricks { Trick }
+import ./role_badge { RoleBadge }
 
 pub type Shortcut = next_level | previous_level | gather | help
 
@@ -41,8 +42,48 @@ pub view Help(on.close) {
         <dd>{trick.meaning}</dd>
       }
     </dl>
+    <Teaching/>
     <h2>"Keys"</h2>
     <shortcuts.Sheet commands={commands}/>
     <footer><button on.click={on.close()}>"Close"</button></footer>
   </dialog.Dialog>
+}
+
+view Teaching() {
+  <h2>"Roles"</h2>
+  <p>"Above the filters, tick the tricks that the player knows. Each solved level then has one role."</p>
+  <dl class="terms">
+    <dt><RoleBadge role={:practice}/></dt>
+    <dd>"One of its shortest solutions uses no unknown trick."</dd>
+    <dt><RoleBadge role={:teaches(:tuck)}/></dt>
+    <dd>
+      "Tuck is unknown, the level requires it, and one of its shortest solutions uses no other "
+      "unknown trick. Likewise for each trick."
+    </dd>
+    <dt><RoleBadge role={:too_soon}/></dt>
+    <dd>"Neither of those, even if it requires nothing."</dd>
+  </dl>
+  <p>
+    "Tiles go by the ticks alone. In your sequence, the player also knows what earlier levels "
+    "teach, and a level that's too soon or unsolved teaches nothing. The preview opens on the first "
+    "shortest solution with the fewest unknown tricks, and the download writes that one."
+  </p>
+  <h2>"Planning a lesson"</h2>
+  <p>
+    "Press “Plan a lesson” and choose an unknown trick. The page replaces your sequence, using only "
+    "the levels shown, and Undo brings it back."
+  </p>
+  <ol>
+    <li>
+      "First come the fewest lessons that lead to your trick. Each teaches one trick, and none is "
+      "easier than the one before. They're the easiest that will do, chosen from the last backward."
+    </li>
+    <li>
+      "Then comes practice that requires your trick, and is no easier than its lesson: the easiest "
+      "level for each number of folds, while there's room."
+    </li>
+  </ol>
+  <p>
+    "A filter can hide a lesson that the plan needs. Suggest, Sort it and + go by difficulty alone."
+  </p>
 }
