@@ -33,3 +33,8 @@
 }
 
 .tag.avoidable { background: none; box-shadow: inset 0 0 0 1px var(--border); color: var(--muted-foreground); font-weight: 400; }
+
+/* In a narrow window the tray's buttons are at the bottom, and a toast has to leave them clear. */
+@media (max-width: 1000px) {
+  .toasts { --toasts-inset: auto 1rem 6.5rem auto; }
+}

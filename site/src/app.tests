@@ -1,5 +1,6 @@
 import random
 import test_tabs { BrowserTab, becomes_true, css, open_tab, wait }
+import ./helpers { long_course }
 import ./ui/fixture { open_studio }
 
 with test_tabs
@@ -102,6 +103,31 @@ test "on a phone, the facets and the level open in drawers, and nothing overflow
   tab.click(css(".tile .name"))
   expect tab.is_visible("3 folds · difficulty 3.87")
     and not tab.overflows_horizontally(css(".drawer"))
+}
+
+test "a plan of eight fits a narrow window, and a refusal doesn't cover the tray's buttons" {
+  set_time_limit(120s)
+  tab = open_studio(long_course)
+  tab.resize(each(320, 390, 830), 740)
+  for press in ["Plan a lesson", "Teach Overhang"] { tab.click(press) }
+  expect tab.count(css(".stair .role")) == 8 and tab.bounding_box(css(".tray")).height < 250.0
+
+  // Without the first lesson, the other seven are too soon.
+  tab.click("Take out Double")
+  tab.click("Gather Five")
+  expect tab.is_visible("7 too soon")
+  expect overflowing(tab, ["html", ".about", ".about .title", ".tile", ".stair", ".role"]) == []
+
+  tab.type("Find by name", "Five")
+  for press in ["Plan a lesson", "Teach Roll"] { tab.click(press) }
+  wait(1s)
+  toast = tab.bounding_box(css(".toast"))
+  expect toast.y + toast.height <= tab.bounding_box(css(".about")).y
+
+  tab.click("Filter")
+  expect overflowing(tab, [".drawer", ".option"]) == []
+  for press in ["Back to the levels", "How it works"] { tab.click(press) }
+  expect overflowing(tab, [".help"]) == []
 }
 
 test "no run of clicks and keys makes the page panic" {
