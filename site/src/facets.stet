@@ -117,6 +117,15 @@ pub fn Filter.count(self, entries: [Entry], choice: Choice, known: TrickSet) -> 
   })
 
   alone = Filter { chosen: [choice] + @chosen.filter(other => other.facet() != choice.facet()) }
+  prove every entry in entries {
+    alone.admits(entry, known)
+      == (is_true_of(choice, entry, known) and every wanted in @chosen {
+        are_alternatives(choice, wanted) or any other in @chosen {
+          are_alternatives(wanted, other) and is_true_of(other, entry, known)
+        }
+      })
+  }
+
   entries.count(entry => alone.admits(entry, known))
 }
 

@@ -56,8 +56,8 @@ pub const lesson_levels: Text = [
   "Checkers/ab/ba",
 ].join("\n\n").replace("/", "\n")
 
-// Each of the first six needs the trick that the one before teaches, and the sixth teaches Overhang.
-// The last three practice that, in 3, 4 and 5 folds.
+// Each of the first six needs the trick that the one before teaches, and the sixth teaches
+// Overhang. The last three practice that, in 3, 4 and 5 folds.
 pub const long_course: Text = [
   "Double/ba/ba",
   "Cover/caa/cbb",

@@ -65,6 +65,18 @@ pub fn Profile.of(level: Level, limit: Limit) -> Profile? {
   prove 0 <= 100 * (opening_count - good_openings.size) / opening_count < 100
   difficulty = 100 * solutions[0].size + 100 * (opening_count - good_openings.size) / opening_count
   tricks = solutions.map(folds => tricks_in(level, folds))
+  prove every at, folds in solutions {
+    every trick: Trick { tricks[at].has(trick) == uses(level, folds, trick) }
+  }
+
+  prove every trick: Trick {
+    tricks.all(used => used.has(trick)) == solutions.all(folds => uses(level, folds, trick))
+  }
+
+  prove every trick: Trick {
+    tricks.any(used => used.has(trick)) == solutions.any(folds => uses(level, folds, trick))
+  }
+
   required = Trick.all.filter(trick => tricks.all(used => used.has(trick)))
   possible = Trick.all.filter(trick => tricks.any(used => used.has(trick)))
   Profile { level, solutions, tricks, good_openings, opening_count, difficulty, required, possible }

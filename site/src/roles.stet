@@ -7,36 +7,17 @@ import ./solver { is_beyond, is_shortest_solution }
 import ./trick_set { TrickSet }
 import ./tricks { Trick, uses }
 
+part proofs/roles
+
 pub type Role = practice | teaches(Trick) | too_soon
 
 pub const all_roles: List<Role> =
   [Role.practice] + Trick.all.map(trick => Role.teaches(trick)) + [Role.too_soon]
 
-// Whether these folds use no unknown trick, unless it's `allowed`.
-spec fn keeps_to(level: Level, folds: [Fold], known: TrickSet, allowed: Trick?) -> Bool {
-  every trick: Trick {
-    if uses(level, folds, trick) { known.has(trick) or allowed == trick }
-  }
-}
-
-spec fn is_practice(level: Level, known: TrickSet) -> Bool {
-  any folds: List<Fold> {
-    is_shortest_solution(level, folds) and keeps_to(level, folds, known, none)
-  }
-}
-
-spec fn is_lesson(level: Level, known: TrickSet, trick: Trick) -> Bool {
-  is_required = every folds: List<Fold> {
-    if is_shortest_solution(level, folds) { uses(level, folds, trick) }
-  }
-
-  not known.has(trick) and is_required and any folds: List<Fold> {
-    is_shortest_solution(level, folds) and keeps_to(level, folds, known, trick)
-  }
-}
-
 // Returns none if the level is unsolved.
 pub fn role_of(entry: Entry, known: TrickSet) -> Role? {
+  claim never panics
+
   profile = try entry.profile
   if needs_only(profile, known) { return :practice }
   for trick in Trick.all {
@@ -52,12 +33,39 @@ fn needs_only(profile: Profile, allowed: TrickSet) -> Bool {
   profile.tricks.any(used => used.minus(allowed).is_empty())
 }
 
-pub proof fn roles_are_as_defined(entry: Entry, known: TrickSet) {
+// Whether one of the level's shortest solutions uses no trick but these.
+spec fn can_keep_to(level: Level, allowed: TrickSet) -> Bool {
+  any folds: List<Fold> {
+    is_shortest_solution(level, folds) and keeps_to(level, folds, allowed)
+  }
+}
+
+spec fn keeps_to(level: Level, folds: [Fold], allowed: TrickSet) -> Bool {
+  every trick: Trick {
+    if uses(level, folds, trick) { allowed.has(trick) }
+  }
+}
+
+spec fn requires(level: Level, trick: Trick) -> Bool {
+  every folds: List<Fold> {
+    if is_shortest_solution(level, folds) { uses(level, folds, trick) }
+  }
+}
+
+pub proof fn roles_are_as_defined(entry: Entry, known: TrickSet, trick: Trick) {
+  spec level = entry.level()
   spec role = role_of(entry, known)
-  claim (role is none) == is_beyond(entry.level(), entry.limit)
-  claim role is none or (role == :practice) == is_practice(entry.level(), known)
-  claim role is none or every trick: Trick {
-    (role == :teaches(trick)) == is_lesson(entry.level(), known, trick)
+  claim (role is none) == is_beyond(level, entry.limit)
+  claim role is none or (role == :practice) == can_keep_to(level, known)
+  claim role is none
+    or (role == :teaches(trick))
+      == (not known.has(trick) and requires(level, trick) and can_keep_to(level, known.plus(trick)))
+
+  if entry.profile is some(profile) {
+    needs_only_is_as_defined(profile, known)
+    needs_only_is_as_defined(profile, known.plus(trick))
+    prove (profile.need(trick) == :required) == requires(level, trick)
+    at_most_one_role(entry, known, trick)
   }
 }
 
@@ -66,32 +74,56 @@ pub fn given_solution(profile: Profile, known: TrickSet) -> Size {
   claim result < profile.solutions.size
 
   // It's the first of those with the fewest unknown tricks.
-  claim every at, folds in profile.solutions {
-    fewest = unknown_count(profile.level, profile.solutions[result], known)
-    count = unknown_count(profile.level, folds, known)
+  claim every at in 0..profile.solutions.size {
+    fewest = unknown_tricks(profile, result, known).size()
+    count = unknown_tricks(profile, at, known).size()
     if at < result { fewest < count } else { fewest <= count }
   }
 
   var best: Size = 0
-  for at, used in profile.tricks {
-    if used.minus(known).size() < profile.tricks[best].minus(known).size() { best = at }
+  for at in 0..profile.solutions.size {
+    invariant best < profile.solutions.size and best <= at
+    invariant every earlier in 0..at {
+      fewest = unknown_tricks(profile, best, known).size()
+      count = unknown_tricks(profile, earlier, known).size()
+      if earlier < best { fewest < count } else { fewest <= count }
+    }
+
+    if unknown_tricks(profile, at, known).size() < unknown_tricks(profile, best, known).size() {
+      best = at
+    }
   }
 
   best
 }
 
-spec fn unknown_count(level: Level, folds: [Fold], known: TrickSet) -> Int {
-  Trick.all.count(trick => uses(level, folds, trick) and not known.has(trick))
+// The tricks that the solution at this position would spring on the player.
+pub fn unknown_tricks(profile: Profile, at: Size, known: TrickSet) -> TrickSet {
+  require at < profile.solutions.size
+  claim every trick: Trick {
+    result.has(trick)
+      == (uses(profile.level, profile.solutions[at], trick) and not known.has(trick))
+  }
+
+  profile.tricks[at].minus(known)
 }
 
-// The solution that's given for Practice or a lesson springs nothing else on the player.
-pub proof fn given_solution_fits_the_role(entry: Entry, known: TrickSet) {
+// The solution that's given for Practice or a lesson has nothing new in it but that lesson.
+pub proof fn given_solution_fits_the_role(entry: Entry, known: TrickSet, trick: Trick) {
   claim if entry.profile is some(profile) and role_of(entry, known) is some(role) {
     folds = profile.solutions[given_solution(profile, known)]
+    is_new = uses(entry.level(), folds, trick) and not known.has(trick)
     is_shortest_solution(entry.level(), folds)
-      and (role == :too_soon or every trick: Trick {
-        (uses(entry.level(), folds, trick) and not known.has(trick)) == (role == :teaches(trick))
-      })
+      and (role == :too_soon or is_new == (role == :teaches(trick)))
+  }
+
+  if entry.profile is some(profile) {
+    prove is_shortest_solution(profile.level, profile.solutions[given_solution(profile, known)])
+    if role_of(entry, known) == :practice { nothing_is_new(profile, known, trick) }
+    if role_of(entry, known) is some(:teaches(taught)) {
+      at_most_one_role(entry, known, taught)
+      only_the_lesson_is_new(profile, known, taught, trick)
+    }
   }
 }
 
@@ -103,11 +135,14 @@ pub fn learn(entry: Entry, known: TrickSet) -> TrickSet {
 // What the player knows on coming to this position in a run of levels.
 pub fn known_at(run: [Entry], ticked: TrickSet, at: Size) -> TrickSet {
   require at <= run.size
+  claim terminates
 
   if at == 0 { ticked } else { learn(run[at - 1], known_at(run, ticked, at - 1)) }
 }
 
 pub fn role_at(run: [Entry], ticked: TrickSet, at: Size) -> Role? {
+  require at < run.size
+
   role_of(run[at], known_at(run, ticked, at))
 }
 
@@ -116,4 +151,6 @@ pub proof fn known_is_ticked_or_taught(run: [Entry], ticked: TrickSet, at: Size,
   claim known_at(run, ticked, at).has(trick)
     == (ticked.has(trick)
       or any earlier in 0..at { role_at(run, ticked, earlier) == :teaches(trick) })
+
+  if at > 0 { known_is_ticked_or_taught(run, ticked, at - 1, trick) }
 }

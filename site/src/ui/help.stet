@@ -51,7 +51,9 @@ pub view Help(on.close) {
 
 view Teaching() {
   <h2>"Roles"</h2>
-  <p>"Above the filters, tick the tricks that the player knows. Each solved level then has one role."</p>
+  <p>
+    "Above the filters, tick the tricks that the player knows. Each solved level then has one role."
+  </p>
   <dl class="terms">
     <dt><RoleBadge role={:practice}/></dt>
     <dd>"One of its shortest solutions uses no unknown trick."</dd>

@@ -3,7 +3,7 @@ import icons { Icon }
 import widgets/tabs
 import ../library { Entry }
 import ../profile { Profile }
-import ../roles { given_solution, role_of }
+import ../roles { given_solution, role_of, unknown_tricks }
 import ../trick_set { TrickSet }
 import ./browsing
 import ./evidence { Evidence, Twins }
@@ -89,7 +89,7 @@ view Teaching(entry: Entry, known: TrickSet) {
       if gathering.sequence.has(entry.level()) { " at its place in your sequence" }
     </p>
     <p class="unknown">
-      "Solution {given + 1} uses {unknown_text(profile.tricks[given].minus(known).list())}."
+      "Solution {given + 1} uses {unknown_text(unknown_tricks(profile, given, known).list())}."
     </p>
   </div>
 }

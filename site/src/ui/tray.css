@@ -10,7 +10,7 @@
 
 /* It keeps to the bottom, so that Undo stays put however tall the stairs are. */
 .about { align-self: end; padding: 0.5rem 0 1rem 1.25rem; }
-.title { display: flex; align-items: center; gap: 0.5rem; white-space: nowrap; }
+.title { display: flex; align-items: center; gap: 0.5rem; }
 h2 { margin: 0; font-size: 1rem; }
 .trend { margin: 0 0 0.5rem; color: var(--muted-foreground); font-size: 0.8rem; }
 .trend .link { font-size: inherit; }
