@@ -61,9 +61,7 @@ pub fn plan(shown: [Entry], ticked: TrickSet, goal: Trick) -> Sequence? {
   proof lessons_are_few_and_distinct(lessons, ticked, goal)
   planned = with_practice(levels, lessons, ticked, goal)
   proof practice_keeps_it_gentle(planned, lessons, ticked, goal)
-  prove if are_different(shown) { are_different(planned) } by {
-    different_when_distinct(shown, planned)
-  }
+  prove if are_different(shown) { are_different(planned) }
 
   Sequence.of(planned)
 }
@@ -80,7 +78,6 @@ fn best_lessons(levels: [Entry], known: TrickSet, least: Int, goal: Trick) -> Li
 
   var best: List<Entry>? = none
   for at, trick in Trick.all {
-    invariant if best is some(run) { is_way(run, levels, known, least, goal) }
     invariant if is_rising(levels) {
       every count: Size {
         every tried in Trick.all[..at] {
@@ -109,6 +106,7 @@ fn places_from_last(run: [Entry], levels: [Entry]) -> List<Int> {
   run.reversed().map(lesson => levels.find(lesson) else panic("a lesson is one of the levels"))
 }
 
+// The best run of lessons whose first teaches this trick.
 fn best_beginning_with(
   trick: Trick,
   levels: [Entry],
@@ -151,6 +149,7 @@ fn best_beginning_with(
   run
 }
 
+// Follows the lessons with the easiest practice of the goal for each number of folds.
 fn with_practice(levels: [Entry], lessons: [Entry], ticked: TrickSet, goal: Trick) -> List<Entry> {
   proved require is_way(lessons, levels, ticked, 0, goal)
   proved require lessons.size <= max_length and are_distinct(lessons)
@@ -162,7 +161,6 @@ fn with_practice(levels: [Entry], lessons: [Entry], ticked: TrickSet, goal: Tric
   var run: List<Entry> = lessons
   for fold_count in 1..max_limit + 1 {
     invariant is_practice_after(run, lessons, ticked) and every entry in run { levels.has(entry) }
-    invariant run.size <= max_length and are_distinct(run)
     invariant rank(run[run.size - 1]) <= max(least, 100 * fold_count)
 
     practice: read Entry? = levels.first_where(entry => {

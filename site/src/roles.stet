@@ -64,7 +64,6 @@ pub proof fn roles_are_as_defined(entry: Entry, known: TrickSet, trick: Trick) {
   if entry.profile is some(profile) {
     needs_only_is_as_defined(profile, known)
     needs_only_is_as_defined(profile, known.plus(trick))
-    prove (profile.need(trick) == :required) == requires(level, trick)
     at_most_one_role(entry, known, trick)
   }
 }
@@ -83,11 +82,6 @@ pub fn given_solution(profile: Profile, known: TrickSet) -> Size {
   var best: Size = 0
   for at in 0..profile.solutions.size {
     invariant best < profile.solutions.size and best <= at
-    invariant every earlier in 0..at {
-      fewest = unknown_tricks(profile, best, known).size()
-      count = unknown_tricks(profile, earlier, known).size()
-      if earlier < best { fewest < count } else { fewest <= count }
-    }
 
     if unknown_tricks(profile, at, known).size() < unknown_tricks(profile, best, known).size() {
       best = at
@@ -118,7 +112,6 @@ pub proof fn given_solution_fits_the_role(entry: Entry, known: TrickSet, trick: 
   }
 
   if entry.profile is some(profile) {
-    prove is_shortest_solution(profile.level, profile.solutions[given_solution(profile, known)])
     if role_of(entry, known) == :practice { nothing_is_new(profile, known, trick) }
     if role_of(entry, known) is some(:teaches(taught)) {
       at_most_one_role(entry, known, taught)

@@ -73,35 +73,6 @@ proof fn easiest_rules_out_nothing(
   claim if can_begin_with(trick, levels, known, least, goal, count) {
     count > 0 and can_teach(levels, known.plus(trick), rank(levels[at]), goal, count - 1)
   }
-
-  prove every later in at..levels.size {
-    if can_teach(levels, known.plus(trick), rank(levels[later]), goal, count - 1) {
-      can_teach(levels, known.plus(trick), rank(levels[at]), goal, count - 1)
-    }
-  } by {
-    lower_start_will_do(
-      levels,
-      known.plus(trick),
-      rank(levels[at]),
-      rank(levels[later]),
-      goal,
-      count - 1,
-    )
-  }
-}
-
-proof fn lower_start_will_do(
-  levels: [Entry],
-  known: TrickSet,
-  low: Int,
-  high: Int,
-  goal: Trick,
-  count: Int,
-) {
-  require low <= high
-  claim if can_teach(levels, known, high, goal, count) {
-    can_teach(levels, known, low, goal, count)
-  }
 }
 
 proof fn gentle_run_has_lessons(levels: [Entry], run: [Entry], ticked: TrickSet, goal: Trick) {
@@ -132,19 +103,12 @@ proof fn lessons_between(
   claim can_teach(levels, known_at(run, ticked, at), least, goal, count)
   decreases last - at
 
-  prove levels.has(run[at])
-
   if role_at(run, ticked, at) is some(:teaches(trick)) {
     if at < last {
       lessons_between(levels, run, ticked, goal, at + 1, last, rank(run[at]), count - 1)
-      prove known_at(run, ticked, at + 1) == known_at(run, ticked, at).plus(trick)
     }
-
-    prove Trick.all.has(trick)
-    prove can_begin_with(trick, levels, known_at(run, ticked, at), least, goal, count)
   } else {
     lessons_between(levels, run, ticked, goal, at + 1, last, least, count)
-    prove known_at(run, ticked, at + 1) == known_at(run, ticked, at)
   }
 }
 
@@ -163,7 +127,6 @@ proof fn lesson_goes_in_front(run: [Entry], known: TrickSet, trick: Trick, goal:
   }
 
   prove role_at(run, known, 0) == :teaches(trick)
-  prove is_rising(run)
 }
 
 proof fn known_after_first(run: [Entry], known: TrickSet, at: Size) {
@@ -210,7 +173,6 @@ proof fn no_lesson_twice(run: [Entry], ticked: TrickSet, earlier: Size, later: S
       }
     } by {
       known_is_ticked_or_taught(run, ticked, earlier, other)
-      known_is_ticked_or_taught(run, ticked, later, other)
     }
 
     lesson_becomes_practice(
@@ -240,9 +202,4 @@ proof fn practice_teaches_nothing(run: [Entry], lessons: [Entry], ticked: TrickS
   claim known_at(run, ticked, at) == known_at(lessons, ticked, min(at, lessons.size))
 
   if at > 0 { practice_teaches_nothing(run, lessons, ticked, at - 1) }
-}
-
-proof fn different_when_distinct(shown: [Entry], run: [Entry]) {
-  require are_different(shown) and are_distinct(run) and every entry in run { shown.has(entry) }
-  claim are_different(run)
 }

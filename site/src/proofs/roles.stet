@@ -35,22 +35,11 @@ proof fn at_most_one_role(entry: Entry, known: TrickSet, trick: Trick) {
 
 proof fn required_is_needed(profile: Profile, allowed: TrickSet, trick: Trick) {
   claim if profile.need(trick) == :required and needs_only(profile, allowed) { allowed.has(trick) }
-
-  prove if profile.need(trick) == :required {
-    every at, used in profile.tricks {
-      is_shortest_solution(profile.level, profile.solutions[at]) and used.has(trick)
-    }
-  }
 }
 
 proof fn nothing_is_new(profile: Profile, known: TrickSet, trick: Trick) {
   require needs_only(profile, known)
   claim not unknown_tricks(profile, given_solution(profile, known), known).has(trick)
-
-  if profile.tricks.find_where(used => used.minus(known).is_empty()) is some(at) {
-    prove unknown_tricks(profile, at, known).size() == 0
-    prove unknown_tricks(profile, given_solution(profile, known), known).size() == 0
-  }
 }
 
 proof fn only_the_lesson_is_new(profile: Profile, known: TrickSet, taught: Trick, trick: Trick) {
@@ -63,10 +52,6 @@ proof fn only_the_lesson_is_new(profile: Profile, known: TrickSet, taught: Trick
   prove is_shortest_solution(profile.level, profile.solutions[given_solution(profile, known)])
   prove unknown.has(taught)
   if profile.tricks.find_where(used => used.minus(known.plus(taught)).is_empty()) is some(at) {
-    prove every other: Trick {
-      if unknown_tricks(profile, at, known).has(other) { other == taught }
-    }
-
     size_counts_each(unknown_tricks(profile, at, known), taught, trick)
     size_counts_each(unknown, taught, trick)
   }
@@ -93,7 +78,6 @@ pub proof fn lesson_becomes_practice(entry: Entry, known: TrickSet, trick: Trick
 
   claim role_of(entry, later) == :practice
 
-  at_most_one_role(entry, known, trick)
   if entry.profile is some(profile) {
     if profile.tricks.find_where(used => used.minus(known.plus(trick)).is_empty()) is some(at) {
       prove profile.tricks[at].minus(later).is_empty()
