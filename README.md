@@ -10,7 +10,7 @@ A level library for a puzzle about folding paper until matching ink marks meet. 
 2. **Look at it.** Play any of its shortest solutions, or fold it yourself. An optional trick comes with a solution that does without it.
 3. **Gather a sequence** of up to eight with + or Suggest, which go by difficulty alone, or with "Plan a lesson". You can drag them, and a dip is pointed out. Download writes them out with their solutions.
 
-The keys j and k go to the next level and the previous one, a gathers it or takes it out, and ? opens the help. They also work in the level's drawer, in a narrow window. They do nothing while you type, or in the editor, the help or the drawer of filters.
+The keys j and k go to the next level and the previous one, a gathers it or takes it out, and ? opens the help. They also work in the level's drawer, in a narrow window. They do nothing while you type, or in the editor, the help, the menu of lessons or the drawer of filters.
 
 The page opens on a generated sample of 480 levels, of which 353 are distinct. Type, paste or open your own under "Your levels". Those, the limit, the ticks and the sequence are saved in the browser. The editor asks before it discards what you've typed, or replaces what another tab has saved.
 
@@ -40,13 +40,13 @@ A level's details give its role in the sequence if it's gathered, in any orienta
 1. First come the fewest lessons that lead to one that teaches the trick. Each teaches a trick in its place, and none is easier than the one before. Between equally short runs, the last lesson is chosen first, and so on backward, each the easiest that will do.
 2. Then comes practice, from the other levels that require the trick, are Practice by then, and are no easier than the last lesson. It's the easiest for each number of folds, fewest first, while there's room.
 
-Of equally difficult levels, a plan prefers the one that was delivered first, however the library is sorted. If there's no such run of lessons, the page says so and changes nothing.
+Of equally difficult levels, a plan prefers the one that was delivered first, however the library is sorted. If there's no such run of lessons, the page says so and changes nothing. The button is off while the library is being solved, and when every trick is ticked.
 
 ## Keeping your work
 
 - **The sequence keeps its own copy of each level.** One is marked "Not in the library" exactly when the library has no rotation or reflection of its sheet, itself included. The mark is in the tray, in its details, and first among its notes in the download. Names, filters and searches play no part, and it doesn't wait for the library to be solved.
 - **Undo, in the tray, takes back one Suggest, plan or Clear at each press,** latest first, as far as the last change by hand: adding, taking out, dragging or sorting. It has no time limit, and a press that changed nothing isn't a step. A change by hand, a change to the sequence in another tab, or a reload leaves nothing to undo. Changing the filter, the limit, the ticks or your levels doesn't.
-- **If your saved levels are damaged, the library says that they couldn't be read,** with the line and the reason, and points you to "Your levels". The saved text stays untouched. If the JSON round the text is what's damaged, there's no line to give: the editor opens empty, and the next save moves the old value to the storage key `sources.unread`. A damaged sequence opens empty, and the tray says that it couldn't be read.
+- **If your saved levels are damaged, the library says that they couldn't be read,** with the line and the reason, and points you to "Your levels". The saved text stays untouched. If the JSON round the text is what's damaged, there's no line to give: the editor opens empty, and the next save moves the old value to the storage key `sources.unread`. A damaged sequence opens empty, and the tray says that it couldn't be read. Damaged ticks open as none, with a notice above them.
 
 ## The puzzle
 
@@ -70,7 +70,10 @@ The brief leaves the puzzle open. These are its rules.
 - **A sequence never has a level twice,** in any orientation. A suggested or sorted one never falls in difficulty, and adding a level keeps it that way. Unsolved levels count as hardest, in no order among themselves. Adding, removing, moving and sorting lose no other level. (sequence.stet)
 - **A sheet is called missing exactly when the library doesn't have it in any orientation,** though that's worked out from the levels before they're solved. (library.stet)
 - **Suggest picks only solved levels from those that it's given.** If those have no duplicates, as in a library, it picks five, or all if there are fewer, including an easiest and a hardest. (sequence.stet)
-- **No number of Suggests and Clears puts a hand-made sequence out of Undo's reach.** Each Undo takes back just the latest of them. If what's saved isn't what this tab left there, Undo keeps it. Which presses count as steps, and what leaves nothing to undo, are only tested. (history.stet)
+- **Roles are as they're defined above,** for any known tricks, and just the unsolved levels have none. At each place in a sequence, the player knows exactly the ticked tricks and those that earlier levels teach. (roles.stet)
+- **The solution that's given is the first with the fewest unknown tricks.** It's a shortest one. For Practice it has no unknown trick, and for a lesson it has just the one that's taught. That the preview and the download use it, for the right player, is only tested. (roles.stet)
+- **A plan has no level that's too soon, never falls in difficulty, and teaches your trick,** from only the levels that it's given, if those have no duplicates, as in a library. No such sequence gets to the trick in fewer levels, and there's no plan only if there's no such sequence. Which of several equally short runs is chosen, and which practice follows, are only tested. (plan.stet)
+- **No number of Suggests, plans and Clears puts a hand-made sequence out of Undo's reach.** Each Undo takes back just the latest of them. If what's saved isn't what this tab left there, Undo keeps it. Which presses count as steps, and what leaves nothing to undo, are only tested. (history.stet)
 - **The advice in "Fold it yourself" is true.** An attempt is called solved exactly when it is, on course only if it begins a shortest solution, and hopeless only if no more folds could solve it. It may be hopeless for a while before it's called that. (outlook.stet)
 
 These are about the values that the rules return. They don't show that the page never panics, or that it passes a rule the right values and draws the answer.
@@ -83,19 +86,21 @@ The proofs rest on three definitions, and tests check that each means what it sh
 - What counts as each trick. Each is defined again on those layers. The two are compared on random folds, on every way to fold five crowded sheets, and on all the sample's solutions.
 - That only rotations and reflections count as duplicates. That's checked on every 2 by 3 and 3 by 3 sheet of rings, with or without diamonds. That duplicates get the same labels is checked on random levels and on the sample.
 
+Whole plans are compared with a planner that lists every run of lessons, on 250 shuffled parts of the sample. That a level has the same role however it's turned is checked on random levels.
+
 Also only tested are reading and writing levels, the editor's warnings, the notices of damage, the keys, the download, what the worker is given and sends back, a difficulty's decimals, the search by name, how Suggest spaces its middle levels, saving, and everything that's drawn or worded. The fold's animation was checked by eye. No test runs the page without a worker, since a test's always loads, but that was tried by hand.
 
 A level's size, its one to four pairs, and that a fold made by hand fits the paper are checked at run time.
 
-On one machine the sample took under two seconds to open. Adding 600 random 6 by 6 levels at a limit of 5 made that about 12. The library is solved in a worker, at every visit.
+On one machine the sample took under two seconds to open. Adding 600 random 6 by 6 levels at a limit of 5 made that about 12. A plan from the sample took under a tenth of a second, and one from 1,048 levels hardly longer. The library is solved in a worker, at every visit.
 
 ## The code
 
-The rules are in site/src, with no vars or views apart from app.stet. Begin with fold.stet, packet.stet and solver.stet. The page's state and views are in site/src/ui.
+The rules are in site/src, with no vars or views apart from app.stet. Begin with fold.stet, packet.stet and solver.stet. The lemmas about roles and plans are in site/src/proofs. The page's state and views are in site/src/ui.
 
-Of Stet's parts it uses the look, icons, sortable, code_view, uploads, dialog, tabs, toasts, tooltips and shortcuts. It leaves these:
+Of Stet's parts it uses the look, icons, sortable, code_view, uploads, dialog, menus, tabs, toasts, tooltips and shortcuts. It leaves these:
 
 - data_table, since levels are chosen by their pictures, and the grid of tricks is a set of filter buttons.
 - panes, since the side panels hold things of a fixed size, and become drawers in a narrow window.
-- combobox and range_slider, since a facet should show all its counts at once, and menus, since a plain select does for three orders.
+- combobox and range_slider, since a facet should show all its counts at once, and the six ticks should all be in sight.
 - undo, since it forgets its oldest step at a set number, and this page's Undo is proved never to. It also has to notice another tab's save, and needs no Redo.
