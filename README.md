@@ -8,7 +8,7 @@ A level library for a puzzle about folding paper until matching ink marks meet. 
 
 1. **Find a level.** Tick the tricks that the player knows. Then choose a role, a trick, the length of the shortest solution, or the number of good openings. Each choice shows how many levels it has.
 2. **Look at it.** Play any of its shortest solutions, or fold it yourself. An optional trick comes with a solution that does without it.
-3. **Gather a sequence** of up to eight with + or Suggest, which go by difficulty alone, or with "Plan a lesson". You can drag them, and a dip is pointed out. Download writes them out with their solutions.
+3. **Gather a sequence** of up to eight with + or Suggest, which go by difficulty alone, or with "Plan a lesson". You can drag them or swap one for another like it, and a dip is pointed out. Download writes them out with their solutions.
 
 The keys j and k go to the next level and the previous one, a gathers it or takes it out, and ? opens the help. They also work in the level's drawer, in a narrow window. They do nothing while you type, or in the editor, the help, the menu of lessons or the drawer of filters.
 
@@ -42,10 +42,20 @@ A level's details give its role in the sequence if it's gathered, in any orienta
 
 Of equally difficult levels, a plan prefers the one that was delivered first, however the library is sorted. If there's no such run of lessons, the page says so and changes nothing. The button is off while the library is being solved, and when every trick is ticked.
 
+## Swapping a level
+
+**Swap for another,** in the details of a level that's gathered in any orientation, puts a stand-in at its place in the sequence. The details move to the stand-in, so you can press again to look through them. No other place changes, and every place keeps its role, but the difficulty may dip.
+
+A stand-in is one of the levels shown. It takes the same number of folds, requires exactly the same tricks, and has the same role at that place. It can't be gathered already, in any orientation, since a sequence never has a level twice.
+
+Stand-ins go by difficulty and then by order of delivery, however the library is sorted. A swap takes the first that comes after the present level, or goes round to the first if none does. A level counts as delivered when the first of its rotations and reflections was, or last if it's not in the library.
+
+If there's no stand-in, the page says so and changes nothing. The button is off for an unsolved level, and while the library is being solved.
+
 ## Keeping your work
 
 - **The sequence keeps its own copy of each level.** One is marked "Not in the library" exactly when the library has no rotation or reflection of its sheet, itself included. The mark is in the tray, in its details, and first among its notes in the download. Names, filters and searches play no part, and it doesn't wait for the library to be solved.
-- **Undo, in the tray, takes back one Suggest, plan or Clear at each press,** latest first, as far as the last change by hand: adding, taking out, dragging or sorting. It has no time limit, and a press that changed nothing isn't a step. A change by hand, a change to the sequence in another tab, or a reload leaves nothing to undo. Changing the filter, the limit, the ticks or your levels doesn't.
+- **Undo, in the tray, takes back one Suggest, plan, swap or Clear at each press,** latest first, as far as the last change by hand: adding, taking out, dragging or sorting. It has no time limit, and a press that changed nothing isn't a step. A change by hand, a change to the sequence in another tab, or a reload leaves nothing to undo. Changing the filter, the limit, the ticks or your levels doesn't.
 - **If your saved levels are damaged, the library says that they couldn't be read,** with the line and the reason, and points you to "Your levels". The saved text stays untouched. If the JSON round the text is what's damaged, there's no line to give: the editor opens empty, and the next save moves the old value to the storage key `sources.unread`. A damaged sequence opens empty, and the tray says that it couldn't be read. Damaged ticks open as none, with a notice above them.
 
 ## The puzzle
