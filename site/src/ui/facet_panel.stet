@@ -66,7 +66,7 @@ view RoleFacet() {
 
 view TrickFacets() {
   <section>
-    <h2>"Trick to teach"</h2>
+    <h2>"Tricks in the solutions"</h2>
     <p class="hint">"A trick is required only if every shortest solution uses it."</p>
     <div class="matrix">
       <span></span>

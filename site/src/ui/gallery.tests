@@ -43,6 +43,10 @@ test "a facet's counts follow the other facets, and not its own" {
   expect tab.is_disabled("Double required")
 }
 
+test "the grid of tricks is headed by what it counts" {
+  expect open_studio().texts(css(".facets h2"))[2] == "Tricks in the solutions"
+}
+
 test "an unsolved level is under no trick, not even as unused" {
   tab = open_studio()
   tab.click("Double unused")
