@@ -56,6 +56,22 @@ pub const lesson_levels: Text = [
   "Checkers/ab/ba",
 ].join("\n\n").replace("/", "\n")
 
+// The levels of the cases in the ticket "Swap one level for another like it".
+pub const swap_levels: Text = [
+  "Half/abba",
+  "Wide/abba..",
+  "Square/ba/ba",
+  "Trio/abc/abc",
+  "Ends/aabb",
+  "Apart/aa.bb",
+  "Fork/..b/aab/...",
+  "Fan/abbacc",
+  "Tall/ab/../ab",
+  "Step/abb/acc",
+  "Stair/a.bb/a.cc",
+  "Checkers/ab/ba",
+].join("\n\n").replace("/", "\n")
+
 // Each of the first six needs the trick that the one before teaches, and the sixth teaches
 // Overhang. The last three practice that, in 3, 4 and 5 folds.
 pub const long_course: Text = [

@@ -208,6 +208,13 @@ fn Sequence.insert(edit self, at: Size, entry: Entry) {
   @entries.insert(at, entry)
 }
 
+// Puts a level that isn't there yet in place of the one at this position.
+pub fn Sequence.replace(edit self, at: Size, entry: Entry) {
+  proved require at < @entries.size and not @has(entry.level())
+
+  @entries[at] = entry
+}
+
 pub fn Sequence.remove(edit self, level: Level) {
   claim @entries == (old @entries).filter(entry => not are_twins(entry.level(), level))
 
