@@ -3,7 +3,7 @@
 pub type History {
   // The sequence as it was last arranged by hand, or as another tab left it.
   pub readonly arranged: Text,
-  // What each Suggest, plan or Clear has made of it since, oldest first.
+  // What each Suggest, plan, swap or Clear has made of it since, oldest first.
   pub readonly steps: List<Text>,
 }
 
@@ -18,7 +18,7 @@ fn History.latest(self) -> Text {
   @steps.last() else @arranged
 }
 
-// Notes that a Suggest, a plan or a Clear is replacing what's saved.
+// Notes that a Suggest, a plan, a swap or a Clear is replacing what's saved.
 pub fn History.record(edit self, saved: Str, replacement: Str) {
   // No number of presses puts her own sequence, or a step on the way to it, out of reach.
   claim if saved == old @latest() {

@@ -44,6 +44,12 @@ pub fn pick_neighbor(offset: Int) {
   Window.scroll_into_view("selected-tile")
 }
 
+// The details move to the stand-in, so that she can press again and look through them.
+pub fn swap_selected() {
+  entry = @selected else return
+  if gathering.swap_out(entry.level(), @shown) is some(stand_in) { pick(stand_in) }
+}
+
 pub fn clear() {
   @filter = Filter {}
   @search = ""

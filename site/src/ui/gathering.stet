@@ -3,12 +3,13 @@ import browser
 import storage
 import widgets/toasts
 import ../history { History }
-import ../level { Level }
+import ../level { Draft, Level }
 import ../library { Entry, lacks }
 import ../notation { find_mistake, read_drafts, write_draft }
 import ../plan { plan }
 import ../roles { given_solution, known_at, role_at, role_of }
 import ../sequence { Sequence, max_length }
+import ../swap { swap }
 import ../trick_set { TrickSet }
 import ../tricks { Trick }
 import ./catalog
@@ -60,7 +61,19 @@ pub fn plan_lesson(candidates: [Entry], goal: Trick) {
   }
 }
 
-// Another tab may have saved without this one having heard yet, so these two look first.
+// Another tab may have saved without this one having heard yet, so these three look first.
+pub fn swap_out(level: Level, candidates: [Entry]) -> Draft? {
+  @saved.read_again()
+  at = try @sequence.position_of(level)
+  swapped = swap(@sequence, at, player.ticked, candidates, catalog.library) else {
+    toasts.show("There's nothing shown to swap it for.", kind: :warning)
+    return none
+  }
+
+  start_over(swapped)
+  swapped.entries[at].family.original
+}
+
 pub fn undo() {
   @saved.read_again()
   @saved.set(@history.undo(@saved.value))

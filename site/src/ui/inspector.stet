@@ -6,6 +6,7 @@ import ../profile { Profile }
 import ../roles { given_solution, role_of, unknown_tricks }
 import ../trick_set { TrickSet }
 import ./browsing
+import ./catalog
 import ./evidence { Evidence, Twins }
 import ./gathering
 import ./playtest { Playtest }
@@ -52,6 +53,8 @@ pub view Inspector() {
 }
 
 view Heading(entry: Entry) {
+  live is_gathered = gathering.sequence.has(entry.level())
+
   // A new level is shown from its top, wherever the last was scrolled to.
   task reveal_top {
     restart on entry.level()
@@ -68,13 +71,24 @@ view Heading(entry: Entry) {
       </p>
       if gathering.is_missing(entry.level()) { <p class="missing badge warning">{missing_mark}</p> }
     </hgroup>
-    <button class="small" on.click={gathering.toggle(entry)}>
-      if gathering.sequence.has(entry.level()) {
-        "Remove from sequence"
-      } else {
-        <Icon name={icons.plus}/>"Add to sequence"
+    <div class="actions">
+      <button class="small" on.click={gathering.toggle(entry)}>
+        if @is_gathered {
+          "Remove from sequence"
+        } else {
+          <Icon name={icons.plus}/>"Add to sequence"
+        }
+      </button>
+      if @is_gathered {
+        <button
+          class="small"
+          disabled={entry.profile is none or catalog.is_solving}
+          on.click={browsing.swap_selected()}
+        >
+          <Icon name={icons.repeat}/>"Swap for another"
+        </button>
       }
-    </button>
+    </div>
   </header>
 }
 
