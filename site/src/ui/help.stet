@@ -43,6 +43,7 @@ pub view Help(on.close) {
       }
     </dl>
     <Teaching/>
+    <Swapping/>
     <h2>"Keys"</h2>
     <shortcuts.Sheet commands={commands}/>
     <footer><button on.click={on.close()}>"Close"</button></footer>
@@ -87,5 +88,20 @@ view Teaching() {
   </ol>
   <p>
     "A filter can hide a lesson that the plan needs. Suggest, Sort it and + go by difficulty alone."
+  </p>
+}
+
+view Swapping() {
+  <h2>"Swapping a level"</h2>
+  <p>
+    "Open a gathered level and press “Swap for another” to put a stand-in at its place. That's one "
+    "of the levels shown that isn't gathered yet, takes as many folds, requires exactly the same "
+    "tricks, and has the same role there. So every place keeps its role, though the difficulty may "
+    "dip. Undo takes back one swap at a time."
+  </p>
+  <p>
+    "Press again to look through the stand-ins. They come by difficulty and then as delivered, and "
+    "go round from the last to the first. A level that's not in the library counts as delivered "
+    "last. A filter or a search can hide a stand-in, and an unsolved level can't be swapped."
   </p>
 }
