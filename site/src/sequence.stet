@@ -211,6 +211,14 @@ fn Sequence.insert(edit self, at: Size, entry: Entry) {
 // Puts a level that isn't there yet in place of the one at this position.
 pub fn Sequence.replace(edit self, at: Size, entry: Entry) {
   proved require at < @entries.size and not @has(entry.level())
+  claim @entries.size == (old @entries).size
+  claim every i, now in @entries {
+    now == if i == at { entry } else { (old @entries)[i] }
+  }
+
+  prove every other in @entries { not are_twins(entry.level(), other.level()) } by {
+    twins_are_mutual(entry.level(), other.level())
+  }
 
   @entries[at] = entry
 }
