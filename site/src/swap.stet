@@ -90,8 +90,6 @@ pub fn swap(
     shown.filter(entry => are_alike(entry, present, known) and not sequence.has(entry.level()))
   prove every other: Sequence {
     if is_swap(sequence, other, at, ticked, shown) { stand_ins.has(other.entries[at]) }
-  } by {
-    no_stand_in_is_missed(sequence, other, at, ticked, shown)
   }
 
   var swapped = copy sequence

@@ -23,17 +23,3 @@ proof fn roles_are_kept(before: [Entry], after: [Entry], at: Size, ticked: Trick
     known_is_kept(before, after, at, ticked, i)
   }
 }
-
-proof fn no_stand_in_is_missed(
-  before: Sequence,
-  after: Sequence,
-  at: Size,
-  ticked: TrickSet,
-  shown: [Entry],
-) {
-  require is_swap(before, after, at, ticked, shown)
-  claim are_alike(after.entries[at], before.entries[at], known_at(before.entries, ticked, at))
-  claim not before.has(after.entries[at].level())
-
-  known_is_kept(before.entries, after.entries, at, ticked, at)
-}
