@@ -83,7 +83,8 @@ The brief leaves the puzzle open. These are its rules.
 - **Roles are as they're defined above,** for any known tricks, and just the unsolved levels have none. At each place in a sequence, the player knows exactly the ticked tricks and those that earlier levels teach. (roles.stet)
 - **The solution that's given is the first with the fewest unknown tricks.** It's a shortest one. For Practice it has no unknown trick, and for a lesson it has just the one that's taught. That the preview and the download use it, for the right player, is only tested. (roles.stet)
 - **A plan has no level that's too soon, never falls in difficulty, and teaches your trick,** from only the levels that it's given, if those have no duplicates, as in a library. No such sequence gets to the trick in fewer levels, and there's no plan only if there's no such sequence. Which of several equally short runs is chosen, and which practice follows, are only tested. (plan.stet)
-- **No number of Suggests, plans and Clears puts a hand-made sequence out of Undo's reach.** Each Undo takes back just the latest of them. If what's saved isn't what this tab left there, Undo keeps it. Which presses count as steps, and what leaves nothing to undo, are only tested. (history.stet)
+- **A swap changes that one place alone, and every place keeps its role.** The stand-in is as it's defined above, and is the next in turn. There's no swap only if none of the levels that it's given could take the place. That the page gives it the levels shown, the ticks and the right place is only tested. (swap.stet)
+- **No number of Suggests, plans, swaps and Clears puts a hand-made sequence out of Undo's reach.** Each Undo takes back just the latest of them. If what's saved isn't what this tab left there, Undo keeps it. Which presses count as steps, and what leaves nothing to undo, are only tested. (history.stet)
 - **The advice in "Fold it yourself" is true.** An attempt is called solved exactly when it is, on course only if it begins a shortest solution, and hopeless only if no more folds could solve it. It may be hopeless for a while before it's called that. (outlook.stet)
 
 These are about the values that the rules return. They don't show that the page never panics, or that it passes a rule the right values and draws the answer.
@@ -96,17 +97,17 @@ The proofs rest on three definitions, and tests check that each means what it sh
 - What counts as each trick. Each is defined again on those layers. The two are compared on random folds, on every way to fold five crowded sheets, and on all the sample's solutions.
 - That only rotations and reflections count as duplicates. That's checked on every 2 by 3 and 3 by 3 sheet of rings, with or without diamonds. That duplicates get the same labels is checked on random levels and on the sample.
 
-Whole plans are compared with a planner that lists every run of lessons, on 250 shuffled parts of the sample. That a level has the same role however it's turned is checked on random levels.
+Whole plans are compared with a planner that lists every run of lessons, on 250 shuffled parts of the sample. Swaps are compared with a walk round the library, at every place of 300 random sequences, whose levels may be turned or missing. That a level has the same role however it's turned is checked on random levels.
 
 Also only tested are reading and writing levels, the editor's warnings, the notices of damage, the keys, the download, what the worker is given and sends back, a difficulty's decimals, the search by name, how Suggest spaces its middle levels, saving, and everything that's drawn or worded. The fold's animation was checked by eye. No test runs the page without a worker, since a test's always loads, but that was tried by hand.
 
 A level's size, its one to four pairs, and that a fold made by hand fits the paper are checked at run time.
 
-On one machine the sample took under two seconds to open. Adding 600 random 6 by 6 levels at a limit of 5 made that about 12. A plan from the sample took under a tenth of a second, and one from 1,048 levels hardly longer. The library is solved in a worker, at every visit.
+On one machine the sample took under two seconds to open. Adding 600 random 6 by 6 levels at a limit of 5 made that about 12. A plan from the sample took under a tenth of a second, and one from 1,048 levels hardly longer. A swap among 2,383 levels took about a tenth of a second. The library is solved in a worker, at every visit.
 
 ## The code
 
-The rules are in site/src, with no vars or views apart from app.stet. Begin with fold.stet, packet.stet and solver.stet. The lemmas about roles and plans are in site/src/proofs. The page's state and views are in site/src/ui.
+The rules are in site/src, with no vars or views apart from app.stet. Begin with fold.stet, packet.stet and solver.stet. The lemmas about roles, plans and swaps are in site/src/proofs. The page's state and views are in site/src/ui.
 
 Of Stet's parts it uses the look, icons, sortable, code_view, uploads, dialog, menus, tabs, toasts, tooltips and shortcuts. It leaves these:
 
