@@ -3,6 +3,7 @@ import unicode
 import ../facets { Choice, Filter, Order, is_named }
 import ../level { Draft }
 import ../library { Entry }
+import ../symmetry { Turn }
 import ./catalog
 import ./gathering
 import ./layout
@@ -55,6 +56,10 @@ pub fn clear() {
   @search = ""
 }
 
+// A saved copy may have a pair's two marks in the other order, so `==` would miss it.
 fn find(entries: [Entry], draft: Draft?) -> Entry? {
-  entries.first_where(entry => entry.family.original == draft)
+  wanted = try draft
+  entries.first_where(
+    entry => entry.name() == wanted.name and Turn.same.makes(entry.level(), wanted.level)
+  )
 }

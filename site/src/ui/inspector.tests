@@ -206,3 +206,16 @@ test "a level of the sample's plan for Roll is swapped" {
   tab.click("Show Ume 7")
   expect swapped(tab) == "Ume 7, Kumo 57, Yuki 36" and is_refused(tab)
 }
+
+// The sample may list a pair's marks in either order, but the sequence saves them in reading order.
+test "the details stay on a stand-in from the sample when a search hides it" {
+  set_time_limit(120s)
+  tab = open_tab("/")
+  wait(1s)
+  for press in ["Plan a lesson", "Teach Roll", "Show Matsu 26"] { tab.click(press) }
+  expect tab.texts(css(".selected .name")) == ["Matsu 26"]
+  tab.click(swap_button)
+  tab.type("Find by name", "Matsu")
+  expect inspected(tab) == "Yuki 36"
+  expect swapped(tab) == "Ume 7, Kumo 57, Matsu 26"
+}
