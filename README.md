@@ -71,23 +71,23 @@ The brief leaves the puzzle open. These are its rules.
 
 ## What's proved
 
+The rules below are proved, and the page that uses them is only tested. So no proof shows that the page gives a rule the right levels, ticks, limit and place in the sequence, that it draws, saves and downloads the answer faithfully, or that it never panics.
+
 - **Duplicates appear once.** No two levels in the library are rotations or reflections of each other, however many times one is turned and mirrored. Every level that was read is there in some orientation, none is made up, and the distinct levels and the duplicates add up to the number read. (symmetry.stet, families.stet, library.stet)
 - **A trick is required exactly when all the shortest solutions use it,** and unused exactly when none does. So any solution that avoids a required trick is longer. (profile.stet)
 - **Every solution that's offered for a preview is legal.** A level's list has each of its shortest solutions once, and nothing else, and a solution's steps are its folds in order. Its good openings are exactly their first folds, once each, out of two for each line of the grid. (solver.stet, profile.stet, tricks.stet)
-- **A level is unsolved exactly when it has no solution within the limit.** It then has no tricks and no solutions to preview. If the worker can't be loaded, the page solves the same levels with the same limit itself. (library.stet, ui/catalog.stet)
-- **A filter admits just the levels that its choices are true of,** and a choice's count is how many it would show if it were alone in its facet. Sorting by difficulty loses no level, and puts the unsolved ones last. (facets.stet)
-- **A level that takes more folds always counts as harder,** since a difficulty's whole part is its number of folds. (profile.stet, sequence.stet)
-- **A sequence never has a level twice,** in any orientation. A suggested or sorted one never falls in difficulty, and adding a level keeps it that way. Unsolved levels count as hardest, in no order among themselves. Adding, removing, moving and sorting lose no other level. (sequence.stet)
-- **A sheet is called missing exactly when the library doesn't have it in any orientation,** though that's worked out from the levels before they're solved. (library.stet)
-- **Suggest picks only solved levels from those that it's given.** If those have no duplicates, as in a library, it picks five, or all if there are fewer, including an easiest and a hardest. (sequence.stet)
-- **Roles are as they're defined above,** for any known tricks, and just the unsolved levels have none. At each place in a sequence, the player knows exactly the ticked tricks and those that earlier levels teach. (roles.stet)
-- **The solution that's given is the first with the fewest unknown tricks.** It's a shortest one. For Practice it has no unknown trick, and for a lesson it has just the one that's taught. That the preview and the download use it, for the right player, is only tested. (roles.stet)
-- **A plan has no level that's too soon, never falls in difficulty, and teaches your trick,** from only the levels that it's given, if those have no duplicates, as in a library. No such sequence gets to the trick in fewer levels, and there's no plan only if there's no such sequence. Which of several equally short runs is chosen, and which practice follows, are only tested. (plan.stet)
-- **A swap changes that one place alone, and every place keeps its role.** The stand-in is as it's defined above, and is the next in turn. There's no swap only if none of the levels that it's given could take the place. That the page gives it the levels shown, the ticks and the right place is only tested. (swap.stet)
-- **No number of Suggests, plans, swaps and Clears puts a hand-made sequence out of Undo's reach.** Each Undo takes back just the latest of them. If what's saved isn't what this tab left there, Undo keeps it. Which presses count as steps, and what leaves nothing to undo, are only tested. (history.stet)
-- **The advice in "Fold it yourself" is true.** An attempt is called solved exactly when it is, on course only if it begins a shortest solution, and hopeless only if no more folds could solve it. It may be hopeless for a while before it's called that. (outlook.stet)
-
-These are about the values that the rules return. They don't show that the page never panics, or that it passes a rule the right values and draws the answer.
+- **A level is unsolved exactly when it has no solution within the limit.** It then has no tricks and no solutions to preview. If the worker that usually solves them can't be loaded, the page solves the same levels with the same limit itself. (library.stet, ui/catalog.stet)
+- **A filter shows just the levels that fit it,** which means one of your choices in each facet where you've made any. A choice's count is how many levels would show if it were the only one in its facet. Sorting by difficulty loses no level, and puts the unsolved ones last. (facets.stet)
+- **A level that takes more folds always counts as harder,** since a difficulty's whole part is its number of folds. Its decimals, which order the levels that take equally many, are only tested. (profile.stet, sequence.stet)
+- **A sequence never has a level twice,** in any orientation. A suggested or sorted one never falls in difficulty, and adding a level keeps it that way. Unsolved levels count as hardest, in no order among themselves. The rules for adding, removing, moving and sorting lose no other level, but a double click on "Remove from sequence" can take out two (REVIEWS.md). (sequence.stet)
+- **"Not in the library" means exactly that the library has no rotation or reflection of that sheet,** even before the library has been solved. (library.stet)
+- **Suggest picks five of the solved levels shown,** or all if there are fewer, including an easiest and a hardest. While the library is being solved again, the old levels are still shown, so a pick may turn out to be unsolved or gone. (sequence.stet)
+- **Roles are as they're defined above,** whichever tricks are known. Every solved level has one, and no unsolved level does. At each place in a sequence, the player knows exactly the ticked tricks and those that earlier levels teach. (roles.stet)
+- **The solution to preview and download is the first of the shortest with the fewest unknown tricks.** For Practice it has no unknown trick, and for a lesson it has just the one that's taught. (roles.stet)
+- **A plan has no level that's too soon, never falls in difficulty, and teaches your trick,** using only the levels shown. No such sequence gets to the trick in fewer levels, and a plan is refused only if there's no such sequence. Which of several equally short runs is chosen, and which practice follows, are only tested. (plan.stet)
+- **A swap changes that one place alone, and every place keeps its role.** The stand-in is as it's defined above, and is the next in turn. A swap is refused only if no level shown could take the place. (swap.stet)
+- **No number of Suggests, plans, swaps and Clears puts a hand-made sequence out of Undo's reach.** Each Undo takes back just the latest of them. Undo never erases a sequence that it finds another tab has saved. Which presses count as steps, and what leaves nothing to undo, are only tested. (history.stet)
+- **The advice in "Fold it yourself" is true.** An attempt is called solved exactly when it is, and on course only if it begins a shortest solution. You're told that some marks can no longer meet only if no more folds could solve it, though you may not be told at once. (outlook.stet)
 
 ## What's only tested
 
@@ -99,7 +99,7 @@ The proofs rest on three definitions, and tests check that each means what it sh
 
 Whole plans are compared with a planner that lists every run of lessons, on 250 shuffled parts of the sample. Swaps are compared with a walk round the library, at every place of 300 random sequences, whose levels may be turned or missing. That a level has the same role however it's turned is checked on random levels.
 
-Also only tested are reading and writing levels, the editor's warnings, the notices of damage, the keys, the download, what the worker is given and sends back, a difficulty's decimals, the search by name, how Suggest spaces its middle levels, saving, and everything that's drawn or worded. The fold's animation was checked by eye. No test runs the page without a worker, since a test's always loads, but that was tried by hand.
+Also only tested are reading and writing levels, the editor's warnings, the notices of damage, the keys, the download, what the worker is given and sends back, the search by name, how Suggest spaces its middle levels, saving, and everything that's drawn or worded. The fold's animation was checked by eye. No test runs the page without a worker, since a test's always loads, but that was tried by hand.
 
 A level's size, its one to four pairs, and that a fold made by hand fits the paper are checked at run time.
 
