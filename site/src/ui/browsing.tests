@@ -1,5 +1,6 @@
+import random
 import test_tabs { BrowserTab, css, open_tab, wait }
-import ./fixture { open_studio, save_levels }
+import ./fixture { levels, open_studio, save_levels, store_levels }
 
 with test_tabs
 
@@ -65,4 +66,54 @@ test "a level that's not in the library keeps its mark when it's taken out, and 
   expect gathered(tab) == ["Ends"] and inspected(tab) == "Half" and is_marked(tab)
   tab.click(add_button)
   expect tab.texts(css(".stair :is(.label, .missing)")) == ["Half", "Not in the library", "Ends"]
+}
+
+const without_half = levels.replace("Half\nabba\n\n", "")
+
+// Changes what's gathered, listed or open, and may leave the library being solved.
+fn wander(tab: BrowserTab, choice: Int, name: Str) {
+  match choice {
+    0 => if tab.is_visible("Gather {name}") { tab.click("Gather {name}") }
+    1 | 2 => if tab.is_visible("Show {name}") { tab.click("Show {name}") }
+    3 => tab.type("Find by name", name)
+    4 => tab.type("Find by name", "")
+    5 => if tab.is_enabled("3 folds") { tab.click("3 folds") }
+    6 => tab.type("Order", if name.size > 4 { "Hardest first" } else { "As delivered" })
+    7 => store_levels(tab, without_half)
+    8 => store_levels(tab, levels)
+    else => tab.press("j")
+  }
+}
+
+test "however she came to a level, each press of its button or of a adds or removes it alone" {
+  set_time_limit(5m)
+  var rng = random.new(each(0..4))
+  names: List<Text> = ["Half", "Ends", "Sleeve", "Checkers", "Blanket"]
+  tab = open_studio()
+  tab.click("Suggest")
+  for _ in 0..15 {
+    for _ in 0..3 { wander(tab, rng.below(10), names[rng.below(names.size)]) }
+    opened = inspected(tab)
+    others = gathered(tab).filter(name => name != opened)
+    if opened.is_empty() { continue }
+
+    for _ in 0..2 + rng.below(2) {
+      was_gathered = gathered(tab).has(opened)
+      button = if was_gathered { remove_button } else { add_button }
+      if rng.chance(0.5) { tab.press_in(button, "a") } else { tab.click(button) }
+      wait(1s)
+      expect inspected(tab) == opened and gathered(tab).has(opened) != was_gathered
+      expect gathered(tab).filter(name => name != opened) == others
+    }
+  }
+}
+
+test "a solve that ends between two presses doesn't hand the second to another level" {
+  tab = open_studio()
+  store_levels(tab, without_half)
+  tab.click(add_button)
+  expect gathered(tab) == ["Half"] and tab.has_text(css(".summary"), "Solving")
+  wait(1s)
+  tab.press("a")
+  expect gathered(tab) == [] and inspected(tab) == "Half" and is_marked(tab)
 }
