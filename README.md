@@ -55,6 +55,7 @@ If there's no stand-in, the page says so and changes nothing. The button is off 
 ## Keeping your work
 
 - **The sequence keeps its own copy of each level.** One is marked "Not in the library" exactly when the library has no rotation or reflection of its sheet, itself included. The mark is in the tray, in its details, and first among its notes in the download. Names, filters and searches play no part, and it doesn't wait for the library to be solved.
+- **However often you press the details' add-or-remove button or the key a, only the level that you had open comes or goes.** Once you've taken a level out that way, the details stay on it and offer "Add to sequence", even if it's hidden or "Not in the library", and that mark stays too. They stay until you open another level, or the search, the filter, the ticks, the limit or your levels change, in this tab or another. They stay in the same way on a level that you add while the library is being solved.
 - **Undo, in the tray, takes back one Suggest, plan, swap or Clear at each press,** latest first, as far as the last change by hand: adding, taking out, dragging or sorting. It has no time limit, and a press that changed nothing isn't a step. A change by hand, a change to the sequence in another tab, or a reload leaves nothing to undo. Changing the filter, the limit, the ticks or your levels doesn't.
 - **If your saved levels are damaged, the library says that they couldn't be read,** with the line and the reason, and points you to "Your levels". The saved text stays untouched. If the JSON round the text is what's damaged, there's no line to give: the editor opens empty, and the next save moves the old value to the storage key `sources.unread`. A damaged sequence opens empty, and the tray says that it couldn't be read. Damaged ticks open as none, with a notice above them.
 
@@ -79,7 +80,7 @@ The rules below are proved, and the page that uses them is only tested. So no pr
 - **A level is unsolved exactly when it has no solution within the limit.** It then has no tricks and no solutions to preview. If the worker that usually solves them can't be loaded, the page solves the same levels with the same limit itself. (library.stet, ui/catalog.stet)
 - **A filter shows just the levels that fit it,** which means one of your choices in each facet where you've made any. A choice's count is how many levels would show if it were the only one in its facet. Sorting by difficulty loses no level, and puts the unsolved ones last. (facets.stet)
 - **A level that takes more folds always counts as harder,** since a difficulty's whole part is its number of folds. Its decimals, which order the levels that take equally many, are only tested. (profile.stet, sequence.stet)
-- **A sequence never has a level twice,** in any orientation. A suggested or sorted one never falls in difficulty, and adding a level keeps it that way. Unsolved levels count as hardest, in no order among themselves. The rules for adding, removing, moving and sorting lose no other level, but a double click on "Remove from sequence" can take out two (REVIEWS.md). (sequence.stet)
+- **A sequence never has a level twice,** in any orientation. A suggested or sorted one never falls in difficulty, and adding a level keeps it that way. Unsolved levels count as hardest, in no order among themselves. The rules for adding, removing, moving and sorting lose no other level. That the page hands them the level that you have open is only tested. (sequence.stet)
 - **"Not in the library" means exactly that the library has no rotation or reflection of that sheet,** even before the library has been solved. (library.stet)
 - **Suggest picks five of the solved levels shown,** or all if there are fewer, including an easiest and a hardest. While the library is being solved again, the old levels are still shown, so a pick may turn out to be unsolved or gone. (sequence.stet)
 - **Roles are as they're defined above,** whichever tricks are known. Every solved level has one, and no unsolved level does. At each place in a sequence, the player knows exactly the ticked tricks and those that earlier levels teach. (roles.stet)

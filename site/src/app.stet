@@ -8,7 +8,6 @@ import ./ui/browsing
 import ./ui/catalog
 import ./ui/facet_panel { FacetPanel }
 import ./ui/gallery { Gallery }
-import ./ui/gathering
 import ./ui/help { Help, Shortcut, commands }
 import ./ui/inspector { Inspector }
 import ./ui/layout { SidePanel }
@@ -22,7 +21,7 @@ fn run(shortcut: Shortcut) {
   match shortcut {
     :next_level => browsing.pick_neighbor(1)
     :previous_level => browsing.pick_neighbor(-1)
-    :gather => if browsing.selected is some(entry) { gathering.toggle(entry) }
+    :gather => browsing.toggle_selected()
     :help => @shows_help = true
   }
 }

@@ -1,8 +1,9 @@
 // Which of the library's levels the designer is looking at.
 import unicode
 import ../facets { Choice, Filter, Order, is_named }
+import ../families { Family }
 import ../level { Draft }
-import ../library { Entry }
+import ../library { Entry, lacks }
 import ../symmetry { Turn }
 import ./catalog
 import ./gathering
@@ -14,20 +15,40 @@ pub var search = ""
 pub var order = Order.delivered
 var picked: Draft? = none
 
+// A level that the details stay on even if it's neither listed nor gathered.
+var pinned: Draft? = none
+
 pub live named = catalog.library.entries.filter(entry => is_named(entry, unicode.trim(@search)))
 pub live shown_as_delivered = @named.filter(entry => @filter.admits(entry, player.ticked))
 pub live shown = @order.arrange(@shown_as_delivered)
 pub live is_narrowed = not @filter.chosen.is_empty() or not @search.is_empty()
 
-// The inspector shows the level that was picked, for as long as that's listed or gathered,
-// or else the first.
-pub live selected = find(@shown, @picked) else @gathered_pick else @shown.first()
+// Unless a level is pinned, the inspector shows the one that was picked, for as long as that's
+// listed or gathered, or else the first.
+pub live selected = @pinned_entry else find(@shown, @picked) else @gathered_pick else @shown.first()
 
 // The library's entry is preferred, since it knows the level's duplicates.
 live gathered_pick = find(gathering.sequence.entries, @picked)
   .map(entry => find(catalog.library.entries, @picked) else entry)
 
+live pinned_entry = @pinned.map(original => {
+  find(catalog.library.entries, @pinned)
+    else Entry(Family { original, twins: [] }, catalog.library.limit)
+})
+
+// Whether the selected level is, or has just been, a gathered one whose sheet has left the library.
+pub live is_selected_missing = @selected is some(entry)
+  and (@pinned is not none or gathering.sequence.has(entry.level()))
+  and lacks(catalog.batch, entry.level())
+
+task unpin {
+  restart on @search, @filter, player.ticked, catalog.limit, catalog.sources
+
+  @pinned = none
+}
+
 pub fn pick(draft: Draft) {
+  if not (@pinned_entry is some(entry) and is_copy(entry, draft)) { @pinned = none }
   @picked = draft
   layout.bring_up(:details)
 }
@@ -45,6 +66,14 @@ pub fn pick_neighbor(offset: Int) {
   Window.scroll_into_view("selected-tile")
 }
 
+// A second press has to find the same level. It could lose the details by being taken out, or when
+// a solve ends, so then it's pinned.
+pub fn toggle_selected() {
+  entry = @selected else return
+  if gathering.sequence.has(entry.level()) or catalog.is_solving { @pinned = entry.family.original }
+  gathering.toggle(entry)
+}
+
 // The details move to the stand-in, so that she can press again and look through them.
 pub fn swap_selected() {
   entry = @selected else return
@@ -56,10 +85,12 @@ pub fn clear() {
   @search = ""
 }
 
-// A saved copy may have a pair's two marks in the other order, so `==` would miss it.
 fn find(entries: [Entry], draft: Draft?) -> Entry? {
   wanted = try draft
-  entries.first_where(
-    entry => entry.name() == wanted.name and Turn.same.makes(entry.level(), wanted.level)
-  )
+  entries.first_where(entry => is_copy(entry, wanted))
+}
+
+// A saved copy may have a pair's two marks in the other order, so `==` would miss it.
+fn is_copy(entry: Entry, draft: Draft) -> Bool {
+  entry.name() == draft.name and Turn.same.makes(entry.level(), draft.level)
 }

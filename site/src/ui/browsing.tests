@@ -1,3 +1,4 @@
+import json
 import random
 import test_tabs { BrowserTab, css, open_tab, wait }
 import ./fixture { levels, open_studio, save_levels, store_levels }
@@ -116,4 +117,61 @@ test "a solve that ends between two presses doesn't hand the second to another l
   wait(1s)
   tab.press("a")
   expect gathered(tab) == [] and inspected(tab) == "Half" and is_marked(tab)
+}
+
+// Takes out Sleeve, which a search hides.
+fn open_after_removal() -> BrowserTab {
+  tab = open_studio()
+  tab.click("Gather Sleeve")
+  tab.type("Find by name", "a")
+  for press in ["Show Sleeve", remove_button] { tab.click(press) }
+  expect inspected(tab) == "Sleeve" and not is_marked(tab)
+  tab
+}
+
+test "the details move on at another level, search, filter, tick, limit or set of levels" {
+  set_time_limit(5m)
+  tab = open_after_removal()
+  change = each("Half", "Clear all", "1 fold", "Knows Tuck", "Limit of 3 folds", "levels", "j")
+  match change {
+    "levels" => save_levels(tab, "Half\nabba")
+    "j" => tab.press("j")
+    else => tab.click(change)
+  }
+
+  // With the search cleared, Sleeve is listed again, and is still the level that she last opened.
+  wait(1s)
+  expect inspected(tab) == if change == "Clear all" { "Sleeve" } else { "Half" }
+  tab.type("Find by name", "a")
+  expect inspected(tab) == "Half"
+}
+
+test "nothing else moves them, not even putting the level back and taking it out from the tray" {
+  tab = open_after_removal()
+  tab.type("Order", "Hardest first")
+  presses = [
+    "Limit of 4 folds",
+    "Your levels",
+    "Save and solve",
+    "Gather Half",
+    "Suggest",
+    "Undo",
+    add_button,
+    "Show Sleeve",
+    "Take out Sleeve",
+  ]
+  for press in presses {
+    tab.click(press)
+    wait(1s)
+    expect inspected(tab) == "Sleeve"
+  }
+}
+
+test "a level that she takes out during a solve is then labeled by the new limit" {
+  tab = open_studio("Half\nabba")
+  tab.store(:local, "sequence", json.encode("Sleeve\naab\nb.."))
+  for press in ["Show Sleeve", "Limit of 2 folds", remove_button] { tab.click(press) }
+  expect tab.texts(css(".verdict")) == ["3 folds · difficulty 3.83"]
+  wait(1s)
+  expect inspected(tab) == "Sleeve" and tab.texts(css(".verdict")) == ["Unsolved within 2 folds"]
 }

@@ -69,10 +69,10 @@ view Heading(entry: Entry) {
         {verdict(entry)}
         if entry.profile is some(profile) { " · difficulty {difficulty_text(profile.difficulty)}" }
       </p>
-      if gathering.is_missing(entry.level()) { <p class="missing badge warning">{missing_mark}</p> }
+      if browsing.is_selected_missing { <p class="missing badge warning">{missing_mark}</p> }
     </hgroup>
     <div class="actions">
-      <button class="small" on.click={gathering.toggle(entry)}>
+      <button class="small" on.click={browsing.toggle_selected()}>
         if @is_gathered {
           "Remove from sequence"
         } else {
