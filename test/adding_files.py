@@ -2,6 +2,7 @@
 """Adding files in the editor. A page test reads them all within one step, so it never sees the wait."""
 import json
 import pathlib
+import random
 import tempfile
 import time
 
@@ -9,6 +10,20 @@ from chromium import control, open_sample
 
 SAVE = control("Save and solve")
 FIELD = "document.querySelector('.editor textarea')"
+SAYS_ADDING = "document.querySelector('.editor').innerText.includes('Adding files')"
+LEFT_OUT = "document.querySelector('.editor [role=alert]')?.textContent.split('Left out: ')[1].split(', ') ?? []"
+
+# From then on, a file isn't read until its name is in `ready`, as if it were on a slow disk.
+HOLD_READS = """
+    window.ready = new Set()
+    for (const method of ["arrayBuffer", "bytes", "text"]) {
+        const read = Blob.prototype[method]
+        Blob.prototype[method] = async function () {
+            while (!ready.has(this.name)) await new Promise(resume => setTimeout(resume, 5))
+            return read.call(this)
+        }
+    }
+"""
 
 
 def level_text(number):
@@ -17,15 +32,25 @@ def level_text(number):
     return "\n".join([f"Level {number}"] + ["".join(squares[at:at + 6]) for at in range(0, 36, 6)])
 
 
-def write_file(folder, number):
-    path = pathlib.Path(folder, f"level-{number}.txt")
-    path.write_text(level_text(number) + "\n")
+def file_name(number):
+    return f"level-{number}.txt"
+
+
+def write_file(folder, number, is_utf8=True):
+    path = pathlib.Path(folder, file_name(number))
+    path.write_bytes(f"{level_text(number)}\n".encode() if is_utf8 else "鶴\naa".encode("shift_jis"))
     return str(path)
 
 
 def choose(tab, paths):
     field = tab.send("Runtime.evaluate", expression="document.querySelector('.editor input[type=file]')")
     tab.send("DOM.setFileInputFiles", objectId=field["result"]["objectId"], files=paths)
+
+
+def drop(tab, paths):
+    x, y = tab.middle_of("document.querySelector('.drop-zone')")
+    for kind in ["dragEnter", "dragOver", "drop"]:
+        tab.send("Input.dispatchDragEvent", type=kind, x=x, y=y, data={"items": [], "files": paths, "dragOperationsMask": 1})
 
 
 def saved_text(tab):
@@ -55,9 +80,56 @@ def discarded_files_never_turn_up(tab, folder):
     assert not tab.run(f"{SAVE}.disabled")
 
 
+def whenever_she_can_save_each_file_is_added_or_named(tab, folder):
+    """Files are chosen and dropped while others are read, and she types and half cancels meanwhile."""
+    rng = random.Random(1)
+    tab.run(HOLD_READS)
+    for _ in range(12):
+        tab.run("ready.clear()")
+        tab.click("Your levels")
+        is_utf8, typed, waiting = [], [], []
+        for step in range(8):
+            choice = rng.randrange(5) if step else 0
+            if choice < 2:
+                numbers = range(len(is_utf8), len(is_utf8) + rng.randint(1, 3))
+                is_utf8 += [rng.random() < 0.6 for _ in numbers]
+                waiting += numbers
+                rng.choice([choose, drop])(tab, [write_file(folder, number, is_utf8[number]) for number in numbers])
+            elif choice == 2:
+                typed.append(f"Typed {step}\naa")
+                tab.run(f"{FIELD}.focus(); {FIELD}.setSelectionRange(0, 0)")
+                tab.send("Input.insertText", text=typed[-1] + "\n\n")
+            elif choice == 3:
+                for label in ["Cancel", "Keep editing"]:
+                    tab.click(label)
+            else:
+                rng.shuffle(waiting)
+                tab.run(f"{json.dumps([file_name(number) for number in waiting[1:]])}.forEach(it => ready.add(it))")
+                del waiting[1:]
+            time.sleep(0.05)
+            assert tab.run(f"{SAVE}.disabled"), f"she can save without the files {waiting}"
+            assert tab.run(SAYS_ADDING)
+
+        tab.run(f"{json.dumps([file_name(number) for number in waiting])}.forEach(it => ready.add(it))")
+        tab.wait_for(f"!{SAVE}.disabled")
+        added = [level_text(number) for number, is_read in enumerate(is_utf8) if is_read]
+        assert tab.run(f"{FIELD}.value").strip() == "\n\n".join(typed[::-1] + added)
+        assert tab.run(LEFT_OUT) == [file_name(number) for number, is_read in enumerate(is_utf8) if not is_read]
+        assert not tab.run(SAYS_ADDING)
+
+        # The next round would find this file in its text, if it outlived the editor.
+        choose(tab, [write_file(folder, 99)])
+        for label in ["Cancel", "Discard"]:
+            tab.click(label)
+        tab.wait_for(f"!{FIELD}")
+        tab.run(f"ready.add('{file_name(99)}')")
+        time.sleep(0.05)
+
+
 for check in [
     saving_at_the_first_moment_keeps_every_file,
     discarded_files_never_turn_up,
+    whenever_she_can_save_each_file_is_added_or_named,
 ]:
     with open_sample() as tab, tempfile.TemporaryDirectory() as folder:
         check(tab, folder)
