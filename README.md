@@ -56,6 +56,7 @@ If there's no stand-in, the page says so and changes nothing. The button is off 
 
 - **The sequence keeps its own copy of each level.** One is marked "Not in the library" exactly when the library has no rotation or reflection of its sheet, itself included. The mark is in the tray, in its details, and first among its notes in the download. Names, filters and searches play no part, and it doesn't wait for the library to be solved.
 - **However often you press the details' add-or-remove button or the key a, only the level that you had open comes or goes.** Once you've taken a level out that way, the details stay on it and offer "Add to sequence", even if it's hidden or "Not in the library", and that mark stays too. They stay until you open another level, or the search, the filter, the ticks, the limit or your levels change, in this tab or another. They stay in the same way on a level that you add while the library is being solved.
+- **When you can save, every file that you chose has been added or named as left out.** While any is still to be added, the editor says "Adding files…" and "Save and solve" is off. What you type meanwhile is kept, and if you cancel and discard, none of those files turns up later. The notice of files that were left out lasts until you choose more, and is added to if you do that before the earlier ones are in.
 - **Undo, in the tray, takes back one Suggest, plan, swap or Clear at each press,** latest first, as far as the last change by hand: adding, taking out, dragging or sorting. It has no time limit, and a press that changed nothing isn't a step. A change by hand, a change to the sequence in another tab, or a reload leaves nothing to undo. Changing the filter, the limit, the ticks or your levels doesn't.
 - **If your saved levels are damaged, the library says that they couldn't be read,** with the line and the reason, and points you to "Your levels". The saved text stays untouched. If the JSON round the text is what's damaged, there's no line to give: the editor opens empty, and the next save moves the old value to the storage key `sources.unread`. A damaged sequence opens empty, and the tray says that it couldn't be read. Damaged ticks open as none, with a notice above them.
 

@@ -36,7 +36,7 @@ pub view LevelEditor(on.close) {
   var edited: Sources = catalog.sources
   var unreadable_files = List<Text>()
   live reading = reading_of(@edited.own_text)
-  live has_changes = @edited != @opened
+  live has_changes = @edited != @opened or add_files.running
 
   task guard_changes {
     run while @has_changes
@@ -44,10 +44,15 @@ pub view LevelEditor(on.close) {
     await router.ask_before_leaving("Discard your changes?")
   }
 
-  action open_files(files: List<File>) {
+  fn open_files(files: List<File>) {
+    // While earlier files are being added, she may not have seen which of them were left out.
+    if not add_files.running { @unreadable_files = [] }
+    add_files(files)
+  }
+
+  action add_files(files: List<File>) {
     queue if running
 
-    @unreadable_files = []
     for file in files {
       if await Files.read_text(file) is some(text) {
         @edited.own_text = "{@edited.own_text.trim()}\n\n{text}".trim()
@@ -66,6 +71,7 @@ pub view LevelEditor(on.close) {
           accept: "Discard",
           decline: "Keep editing",
         ) {
+      add_files.stop()
       await on.close()
     }
   }
@@ -94,7 +100,10 @@ pub view LevelEditor(on.close) {
       <uploads.FileButton accept=".txt,text/plain" on.files={open_files(value)}>
         "Add from a file"
       </uploads.FileButton>
-      <span class="muted">" or drop one here"</span>
+      if not add_files.running { <span class="muted">" or drop one here"</span> }
+      <strong role="status">
+        if add_files.running { " Adding files…" }
+      </strong>
     </uploads.DropZone>
     if not @unreadable_files.is_empty() {
       <p class="danger" role="alert">
@@ -106,7 +115,11 @@ pub view LevelEditor(on.close) {
     </label>
     <footer>
       <button on.click={leave()}>"Cancel"</button>
-      <button class="primary" disabled={@reading is :mistaken(_)} on.click={save()}>
+      <button
+        class="primary"
+        disabled={@reading is :mistaken(_) or add_files.running}
+        on.click={save()}
+      >
         "Save and solve"
       </button>
     </footer>
