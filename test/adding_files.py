@@ -126,10 +126,26 @@ def whenever_she_can_save_each_file_is_added_or_named(tab, folder):
         time.sleep(0.05)
 
 
+def a_thousand_files_take_a_few_seconds(tab, folder):
+    paths = [write_file(folder, number, is_utf8=number != 499) for number in range(1001)]
+    for add in [choose, drop]:
+        tab.click("Your levels")
+        start = time.monotonic()
+        add(tab, paths)
+        tab.wait_for(f"{FIELD}.value.includes('Level 1000') && !{SAVE}.disabled", seconds=10)
+        print(f"{add.__name__}: 1,001 files took {time.monotonic() - start:.1f} s")
+        assert tab.run(f"{FIELD}.value") == "\n\n".join(level_text(number) for number in range(1001) if number != 499)
+        assert tab.run(LEFT_OUT) == [file_name(499)]
+        for label in ["Cancel", "Discard"]:
+            tab.click(label)
+        tab.wait_for(f"!{FIELD}")
+
+
 for check in [
     saving_at_the_first_moment_keeps_every_file,
     discarded_files_never_turn_up,
     whenever_she_can_save_each_file_is_added_or_named,
+    a_thousand_files_take_a_few_seconds,
 ]:
     with open_sample() as tab, tempfile.TemporaryDirectory() as folder:
         check(tab, folder)
