@@ -141,11 +141,31 @@ def a_thousand_files_take_a_few_seconds(tab, folder):
         tab.wait_for(f"!{FIELD}")
 
 
+def more_files_do_not_mean_more_drawing(tab, folder):
+    """Each drawing costs as much as the whole text, so this holds the time down on any machine."""
+    drawings = []
+    for count in [2, 20, 60]:
+        tab.click("Your levels")
+        tab.run("""{
+            const counter = window.counter = { drawings: 0 }
+            new MutationObserver(() => counter.drawings++)
+                .observe(document.querySelector(".editor"), { subtree: true, childList: true, characterData: true })
+        }""")
+        choose(tab, [write_file(folder, number, is_utf8=number % 2 == 1) for number in range(count)])
+        tab.wait_for(f"{FIELD}.value.includes('Level {count - 1}') && !{SAVE}.disabled")
+        drawings.append(tab.run("counter.drawings"))
+        for label in ["Cancel", "Discard"]:
+            tab.click(label)
+        tab.wait_for(f"!{FIELD}")
+    assert max(drawings) <= 5, f"2, 20 and 60 files drew the editor {drawings} times"
+
+
 for check in [
     saving_at_the_first_moment_keeps_every_file,
     discarded_files_never_turn_up,
     whenever_she_can_save_each_file_is_added_or_named,
     a_thousand_files_take_a_few_seconds,
+    more_files_do_not_mean_more_drawing,
 ]:
     with open_sample() as tab, tempfile.TemporaryDirectory() as folder:
         check(tab, folder)

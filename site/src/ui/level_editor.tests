@@ -178,6 +178,45 @@ test "each file that she opens is either added or named as left out" {
   }
 }
 
+test "files make the same text together as they do one by one, however they're spaced" {
+  set_time_limit(5m)
+  var rng = random.new(1)
+  edges = ["", "", " ", "\n", "\n\n \t", "\u{3000}"]
+  tab = open_studio("")
+  tab.click("Your levels")
+  for round in 0..12 {
+    texts = List.filled_by(5, i => {
+      body = if rng.chance(0.6) { "Level {i}\naa" } else { "" }
+      "{edges[rng.below(edges.size)]}{body}{edges[rng.below(edges.size)]}"
+    })
+
+    // The first is what she has typed, which is left as it is if no file can be read.
+    var expected = copy texts[0], names = List<Text>()
+    tab.type("Levels as text", expected)
+    for i, text in texts[1..] {
+      is_readable = round > 1 and rng.chance(0.8)
+      name = "{round}-{i}.txt"
+      tab.add_file(name, "text/plain", if is_readable { concat([text]) } else { shift_jis_level })
+      names.push(name)
+      if is_readable { expected = "{expected.trim()}\n\n{text}".trim() }
+    }
+
+    tab.drop_files(css(".drop-zone"), names.map(name => name[..]))
+    expect tab.value("Levels as text") == expected
+  }
+}
+
+test "the notice of a file that was left out goes when she next chooses files" {
+  tab = open_studio("")
+  tab.click("Your levels")
+  tab.add_file("old.txt", "text/plain", shift_jis_level)
+  tab.add_file("new.txt", "text/plain", "Kite\nb.b".bytes)
+  tab.drop_files(css(".drop-zone"), ["old.txt"])
+  expect tab.has_text(css(".editor"), "old.txt") and tab.is_enabled("Save and solve")
+  tab.drop_files(css(".drop-zone"), ["new.txt"])
+  expect not tab.has_text(css(".editor"), "old.txt")
+}
+
 fn warned_lines(tab: BrowserTab) -> List<Text> {
   tab.texts(css(".warnings li")).map(warning => "{warning.cut(':').0}")
 }
