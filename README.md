@@ -105,7 +105,7 @@ Also only tested are reading and writing levels, the editor's warnings, the noti
 
 A level's size, its one to four pairs, and that a fold made by hand fits the paper are checked at run time.
 
-On one machine the sample took under two seconds to open. Adding 600 random 6 by 6 levels at a limit of 5 made that about 12. A plan from the sample took under a tenth of a second, and one from 1,048 levels hardly longer. A swap among 2,383 levels took about a tenth of a second. The library is solved in a worker, at every visit.
+On one machine the sample took under two seconds to open. Adding 600 random 6 by 6 levels at a limit of 5 made that about 12. A plan from the sample took under a tenth of a second, and one from 1,048 levels hardly longer. A swap among 2,383 levels took about a tenth of a second. Adding 1,000 files of one level each to the editor took about a second, and 10,000 took about eight. The library is solved in a worker, at every visit.
 
 ## The code
 

@@ -20,6 +20,11 @@ fn reading_of(text: Str) -> Reading {
   :understood(drafts, find_warnings(text))
 }
 
+// Puts a blank line between the texts, and leaves out any that are empty.
+fn joined(texts: [Text]) -> Text {
+  texts.map(text => text.trim_end()).filter(text => not text.is_empty()).join("\n\n").trim()
+}
+
 fn may_replace() -> Bool {
   await dialog.confirm(
     "Replace the levels that another tab has saved?",
@@ -53,13 +58,18 @@ pub view LevelEditor(on.close) {
   action add_files(files: List<File>) {
     queue if running
 
+    var texts = List<Text>(), left_out = List<Text>()
     for file in files {
       if await Files.read_text(file) is some(text) {
-        @edited.own_text = "{@edited.own_text.trim()}\n\n{text}".trim()
+        texts.push(text)
       } else {
-        @unreadable_files.push(Files.name(file))
+        left_out.push(Files.name(file))
       }
     }
+
+    // Each change to the text has all of it read and drawn again, so the files go in together.
+    if not texts.is_empty() { @edited.own_text = joined([@edited.own_text] + texts) }
+    @unreadable_files.append(left_out)
   }
 
   action leave() {
