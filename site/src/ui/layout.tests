@@ -1,4 +1,9 @@
+import json
+import random
 import test_tabs { BrowserTab, css, open_tab, wait }
+import ../helpers { long_course }
+import ../tricks { Trick }
+import ./fixture { open_studio }
 
 with test_tabs
 
@@ -51,5 +56,78 @@ test "on a phone that's held either way, she can gather a second level, and see 
     tab.click(css(".tile .name", text: "Kame 2"))
     expect tab.texts(css("#level-heading h2")) == ["Kame 2"]
     if tab.is_visible("Back to the levels") { tab.click("Back to the levels") }
+  }
+}
+
+// It requires all six tricks, so no tile is taller.
+const tallest_level = "Every\nacd\nbcb\nad."
+
+// None is in the library, and that mark makes the tray as tall as it gets.
+const strays: List<Text> = ["aa", "aa.", "a.a", "aa..", ".aa.", "a.a.", "a..a", "abba"]
+
+test "in any window from 320 by 320, with up to eight gathered, everything is within reach" {
+  set_time_limit(10m)
+  is_filtered = each(false, true)
+  var rng = random.new(if is_filtered { 1 } else { 2 })
+  tab = open_studio("{long_course}\n\n{tallest_level}")
+
+  // Each choice adds a button to the bar above the tiles.
+  if is_filtered {
+    for choice in ["1 fold", "2 folds", "3 folds", "4 folds", "2 pairs", "3 pairs", "4 pairs"] {
+      tab.click(choice)
+    }
+
+    for trick in Trick.all { tab.click("{trick.label} required") }
+  }
+
+  for round in 0..16 {
+    // These are the two sides of each width at which the layout changes.
+    width = [320, 640, 641, 819, 820, 1000, 1001, 1119, 1120, 1440][round % 10]
+    height = if round % 3 == 0 { 320 } else { 320 + rng.below(420) }
+    count = if round % 2 == 0 { 8 } else { rng.below(8) }
+    tab.resize(width, height)
+    saved = strays[..count].map(row => "Strip {row}\n{row}").join("\n\n")
+    tab.store(:local, "sequence", json.encode(saved))
+    expect_all_in_reach(tab, height)
+  }
+}
+
+fn expect_all_in_reach(tab: BrowserTab, height: Int) {
+  expect can_show_whole(tab, tile("Every"), height)
+  expect not tab.overflows_horizontally(css("html"))
+  before = tab.count(css(".stair"))
+  tab.click("Gather Every")
+  expect tab.count(css(".stair")) == min(8, before + 1)
+  tab.click(css(".tile .name", text: "Every"))
+  expect tab.texts(css("#level-heading h2")) == ["Every"]
+  if tab.is_visible("Back to the levels") { tab.click("Back to the levels") }
+  if tab.is_visible("Filter") {
+    for press in ["Filter", "Back to the levels"] { tab.click(press) }
+  }
+
+  // The tiles scroll by themselves, so they have to leave her something to scroll the page by.
+  expect tab.bounding_box(css(".gallery")).height <= F64(height - 40)
+  tab.scroll_by(css(".about"), 0, 1000)
+  expect (bottom_of(tab, css(".tray")) - F64(height)).abs() < 1.0
+  expect tab.bounding_box(css(".tray")).y >= 0.0 and bottom_of(tab, "Download") < F64(height)
+  tab.scroll_by(css(".about"), 0, -1000)
+  expect tab.bounding_box(css(".masthead")).y == 0.0
+  wait(1m)
+}
+
+test "a window with room for a tile has the header and the tray in view, and doesn't scroll" {
+  set_time_limit(5m)
+  tab = open_studio()
+  tab.click("Suggest")
+  for (width, height) in [(1440, 900), (1280, 540), (1024, 600), (360, 640), (360, 580)] {
+    tab.resize(width, height)
+    tab.scroll_by(css(".masthead"), 0, 1000)
+    expect tab.bounding_box(css(".masthead")).y == 0.0
+    expect (bottom_of(tab, css(".tray")) - F64(height)).abs() < 1.0
+
+    // Except on a phone, the search bar stays above the tiles.
+    tab.scroll_by(css(".gallery"), 0, 1000)
+    gallery_top = tab.bounding_box(css(".gallery")).y
+    expect width <= 640 or tab.bounding_box(css(".toolbar")).y == gallery_top
   }
 }
