@@ -1,13 +1,26 @@
-.gallery { grid-area: gallery; overflow: auto; padding: 0 1.25rem 1.5rem; scroll-padding: 7rem 0 1rem; }
+.gallery {
+  grid-area: gallery;
+  contain: size;
+  overflow: auto;
+  padding: 0 1.25rem 1.5rem;
+  scroll-padding: min(7rem, 100% - var(--tile-room)) 0 min(1rem, 100% - var(--tile-room) - 7rem);
+}
 
+/* The bar stays in view only if a tile fits under it, and a crowd of filters scrolls inside it. Any
+   shortfall is magnified to work as a switch, since a container query slows down a large library. */
 .toolbar {
+  --bar-height: 3.4rem;
+  --spare: calc(100% + 1.5rem - var(--tile-room));
+  --shortfall: calc(1000 * max(0px, var(--bar-height) - var(--spare)));
   position: sticky;
-  top: 0;
+  top: calc(-1 * var(--shortfall));
   z-index: 1;
   display: flex;
   flex-wrap: wrap;
   align-items: center;
   gap: 0.5rem;
+  max-height: calc(var(--spare) + var(--shortfall));
+  overflow-y: auto;
   margin: 0 -0.5rem;
   padding: 0.75rem 0.5rem 0.6rem;
   background: var(--background);
@@ -84,9 +97,14 @@
 
 .gather:hover, .gather[aria-pressed="true"] { background: var(--primary); color: var(--primary-foreground); }
 
+/* Just after a side panel docks, the gallery is so narrow that the bar takes two rows. */
+@media (820px <= width < 960px), (1120px <= width < 1200px) {
+  .toolbar { --bar-height: 5.9rem; }
+}
+
 @media (max-width: 640px) {
   .gallery { padding-inline: 1rem; }
-  .toolbar { position: static; }
+  .toolbar { position: static; max-height: none; }
   .tally { flex-basis: 60%; }
   .toolbar input, .toolbar select { flex: 1 1 40%; }
 }

@@ -9,8 +9,9 @@ with test_tabs
 
 fn tile(name: Str) -> Text { css(".tile:has([aria-label='Gather {name}'])") }
 
-// Scrolls as she would, past the header and then to the tile, and says whether all of it shows.
+// Scrolls to the top, past the header and then to the tile, and says whether all of it shows.
 fn can_show_whole(tab: BrowserTab, target: Str, window_height: Int) -> Bool {
+  tab.scroll_by(css(".about"), 0, -1000)
   tab.scroll_by(css(".masthead"), 0, tab.bounding_box(css(".masthead")).height)
   tab.scroll_by(css(".gallery"), 0, bottom_of(tab, target) - lowest_in_view(tab, window_height))
   is_whole(tab, target, window_height)
@@ -130,4 +131,43 @@ test "a window with room for a tile has the header and the tray in view, and doe
     gallery_top = tab.bounding_box(css(".gallery")).y
     expect width <= 640 or tab.bounding_box(css(".toolbar")).y == gallery_top
   }
+}
+
+test "in a short window, j brings all of a tile into view, and Undo stays under the pointer" {
+  set_time_limit(5m)
+  (width, height) = each((320, 320), (667, 375), (844, 390))
+  tab = open_studio()
+  tab.resize(width, height)
+  for press in ["Gather Half", "Clear", "Suggest"] { tab.click(press) }
+  before = tab.bounding_box("Undo")
+  for stairs in [0, 1] {
+    tab.click("Undo")
+    expect tab.count(css(".stair")) == stairs
+      and (tab.bounding_box("Undo").y - before.y).abs() < 2.0
+  }
+
+  for _ in 0..4 { tab.press("j") }
+  wait(1s)
+  expect is_whole(tab, tile("Blanket"), height)
+}
+
+// Slides a finger up or down an element, or as far as the edge of a window that's 320 high.
+fn swipe(tab: BrowserTab, place: Str, from: F64, to: F64) {
+  tab.finger_down(css(place), 30, from)
+  top = tab.bounding_box(css(place)).y
+  tab.finger_move(css(place), 30, max(2.0 - top, min(to, 318.0 - top)))
+  tab.finger_up()
+}
+
+test "in a short window, a finger reaches the tray and comes back, and the details stay beside it" {
+  tab = open_studio()
+  tab.resize(844, 320)
+  tab.click("Gather Half")
+  swipe(tab, ".masthead", from: 60, to: 5)
+  swipe(tab, ".stair", from: 20, to: -200)
+  expect bottom_of(tab, "Download") < 320.0 and tab.bounding_box(css(".details")).y.abs() < 1.0
+  swipe(tab, ".stair", from: 5, to: 400)
+  expect bottom_of(tab, css(".masthead")) > 20.0
+  swipe(tab, ".masthead", from: 60, to: 400)
+  expect tab.bounding_box(css(".masthead")).y == 0.0
 }

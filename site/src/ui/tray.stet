@@ -17,7 +17,7 @@ import ./wording { difficulty_text, missing_mark }
 pub view Tray() {
   entries = gathering.sequence.entries
 
-  <section class="tray" aria-label="Your sequence">
+  <section id="tray" class="tray" aria-label="Your sequence">
     <Summary count={entries.size}/>
     if entries.is_empty() {
       <p class="invitation">
@@ -67,7 +67,8 @@ view Summary(count: Int) {
       }
     </p>
     <Planner/>
-    <div class="actions">
+    // Where the page scrolls, a press that adds stairs would push these buttons out of the window.
+    <div class="actions" on.click={Window.scroll_into_view("tray")}>
       <button
         class="small"
         disabled={browsing.shown.all(entry => entry.profile is none)}
