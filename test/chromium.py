@@ -53,8 +53,8 @@ class Tab:
             assert time.monotonic() < deadline, f"after {seconds} s, still not so: {condition}"
             time.sleep(0.02)
 
-    def resize(self, width, height):
-        self.send("Emulation.setDeviceMetricsOverride", width=width, height=height, deviceScaleFactor=1, mobile=False)
+    def resize(self, width, height, pixel_ratio=1):
+        self.send("Emulation.setDeviceMetricsOverride", width=width, height=height, deviceScaleFactor=pixel_ratio, mobile=False)
 
     def middle_of(self, element):
         return self.run(f"""{{
@@ -69,6 +69,10 @@ class Tab:
         x, y = self.middle_of(control(label))
         for kind in ["mousePressed", "mouseReleased"]:
             self.send("Input.dispatchMouseEvent", type=kind, x=x, y=y, button="left", clickCount=1)
+
+    def press(self, key):
+        for kind in ["keyDown", "keyUp"]:
+            self.send("Input.dispatchKeyEvent", type=kind, key=key)
 
 
 class QuietHandler(http.server.SimpleHTTPRequestHandler):
