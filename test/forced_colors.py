@@ -57,6 +57,29 @@ def the_selected_tile_is_named_and_marked(tab):
         tab.press("j")
 
 
+def all_words_can_be_read_whatever_is_chosen(tab):
+    """It presses one of each kind of control that shows a state. Those that are off may be faint."""
+    presses = ["Suggest", "Gather Matsu 1", "2 folds", "2 pairs", "Roll unused", "Practice", "Step forward"]
+    for labels in [presses, ["Fold it yourself", "Plan a lesson"]]:
+        for label in labels:
+            tab.click(label)
+        take_picture(tab)
+        words = tab.run("""{
+            const words = [], walker = document.createTreeWalker(document.body, NodeFilter.SHOW_TEXT)
+            while (walker.nextNode()) {
+                const text = walker.currentNode, holder = text.parentElement, range = new Range()
+                range.selectNodeContents(text)
+                const box = range.getClientRects()[0]
+                if (!/\\w/.test(text.data) || !(box?.width > 3) || holder.closest(":disabled, .sr-only")) continue
+                const shows = y => holder.closest(".tile, .stair, button, p, h2, div").contains(document.elementFromPoint(box.x + 1, y))
+                if (shows(box.top + 2) && shows(box.bottom - 2)) words.push([`${text.data} (${holder.classList[0]})`, isReadable(text)])
+            }
+            words
+        }""")
+        unreadable = [word for word, is_readable in words if not is_readable]
+        assert len(words) > 150 and not unreadable, f"of {len(words)} texts, these can't be read: {unreadable}"
+
+
 for theme in ["light", "dark"]:
     with open_sample() as tab:
         tab.resize(1440, 1200, pixel_ratio=2)
@@ -64,3 +87,4 @@ for theme in ["light", "dark"]:
         tab.send("Emulation.setEmulatedMedia", features=[{"name": name, "value": value} for name, value in features.items()])
         tab.run(MEASURES)
         the_selected_tile_is_named_and_marked(tab)
+        all_words_can_be_read_whatever_is_chosen(tab)
