@@ -23,9 +23,11 @@ Two slips can't be told from what's meant, so the text is read as it stands, and
 
 All warnings show, in line order, and don't stop you saving. While there's a mistake, only that shows. Other slips can pass without a word, such as a top row with two typos and no name above it.
 
-## Small windows
+## Small windows and high contrast
 
 Gathering levels never puts the library out of reach. In any window of at least 320 by 320, with up to eight levels gathered, the library has room for a whole tile. If the header and the tray then don't fit, the page scrolls. The tiles scroll by themselves, so scroll the page by the header or the tray, one of which is always in view. The search bar stays above the tiles only where a whole one fits under it.
+
+In a high-contrast theme, light or dark, every tile's name can be read, and the selected tile has a frame. Its name, a chosen filter and a preview's current step are in the theme's highlight.
 
 ## Teaching one trick at a time
 

@@ -38,3 +38,13 @@
 @media (max-width: 1000px) {
   .toasts { --toasts-inset: auto 1rem 6.5rem auto; }
 }
+
+/* In a high-contrast theme, the look colors a chosen control's words for the theme's highlight. So
+   no view's own background or ink may take the place of either. */
+@media (forced-colors: active) {
+  .plain:is([aria-pressed="true"], [aria-current]:not([aria-current="false"])) {
+    background: Highlight !important;
+
+    &, & span { color: HighlightText !important; }
+  }
+}

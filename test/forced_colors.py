@@ -60,7 +60,9 @@ def the_selected_tile_is_named_and_marked(tab):
 def all_words_can_be_read_whatever_is_chosen(tab):
     """It presses one of each kind of control that shows a state. Those that are off may be faint."""
     presses = ["Suggest", "Gather Matsu 1", "2 folds", "2 pairs", "Roll unused", "Practice", "Step forward"]
-    for labels in [presses, ["Fold it yourself", "Plan a lesson"]]:
+
+    # An open menu covers the rest of the page, so just its six items are sure to be found.
+    for labels, fewest in [(presses, 150), (["Fold it yourself"], 150), (["Plan a lesson"], 6)]:
         for label in labels:
             tab.click(label)
         take_picture(tab)
@@ -77,7 +79,7 @@ def all_words_can_be_read_whatever_is_chosen(tab):
             words
         }""")
         unreadable = [word for word, is_readable in words if not is_readable]
-        assert len(words) > 150 and not unreadable, f"of {len(words)} texts, these can't be read: {unreadable}"
+        assert len(words) >= fewest and not unreadable, f"of {len(words)} texts, these can't be read: {unreadable}"
 
 
 for theme in ["light", "dark"]:

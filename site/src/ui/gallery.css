@@ -108,3 +108,8 @@
   .tally { flex-basis: 60%; }
   .toolbar input, .toolbar select { flex: 1 1 40%; }
 }
+
+/* A high-contrast theme takes away the selected tile's background and ring. */
+@media (forced-colors: active) {
+  .tile.selected .mat { outline: 3px solid Highlight; outline-offset: 1px; }
+}
