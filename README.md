@@ -4,24 +4,25 @@ A level library for a puzzle about folding paper until matching ink marks meet. 
 
     stet run --watch    # serves it on port 8080
     stet test           # checks the code and runs its tests
+    stet test --scripts # also tries the built page, with Python and Chromium
     stet release        # writes the site to site/dist
 
 1. **Find a level.** Tick the tricks that the player knows. Then choose a role, a trick, the length of the shortest solution, or the number of good openings. Each choice shows how many levels it has.
 2. **Look at it.** Play any of its shortest solutions, or fold it yourself. An optional trick comes with a solution that does without it.
-3. **Gather a sequence** of up to eight with + or Suggest, which go by difficulty alone, or with "Plan a lesson". You can drag them or swap one for another like it, and a dip is pointed out. Download writes them out with their solutions.
+3. **Gather a sequence** of up to eight with + or Suggest, which go by difficulty alone, or with "Plan a lesson". Suggest is on during a solve, and may pick levels that differ only in their inks. You can drag them or swap one for another like it, and a dip is pointed out. Download writes them out with their solutions.
 
 The keys j and k go to the next level and the previous one, a gathers it or takes it out, and ? opens the help. They also work in the level's drawer, in a narrow window. They do nothing while you type, or in the editor, the help, the menu of lessons or the drawer of filters.
 
 The page opens on a generated sample of 480 levels, of which 353 are distinct. Type, paste or open your own under "Your levels". Those, the limit, the ticks and the sequence are saved in the browser. The editor asks before it discards what you've typed, or replaces what another tab has saved.
 
-Files are UTF-8, and a line that begins with # is a comment. A name can't look like a row, so it needs something besides dots and the letters a to d.
+Only the strip by "Add from a file" takes a dropped file, and Ctrl+Z doesn't take back one that was added. Files go at the end of the text, in order, and the cursor goes there with them. They're UTF-8, and a line that begins with # is a comment. A name can't look like a row, so it needs something besides dots and the letters a to d.
 
 Two slips can't be told from what's meant, so the text is read as it stands, and the editor warns, by line number, of each:
 
 - comment that's under a level's name, before the blank line that ends the level, is as long as its rows, and has only #, dots and the letters a to d;
 - name that's as long as its level's rows, and would be a row but for exactly one character.
 
-All warnings show, in line order, and don't stop you saving. While there's a mistake, only that shows. Other slips can pass without a word, such as a top row with two typos and no name above it.
+All warnings show, in line order, and don't stop you saving. While there's a mistake, only that shows. Other slips can pass without a word, such as a top row with two typos and no name above it, which becomes the level's name.
 
 ## Small windows and high contrast
 
@@ -63,8 +64,8 @@ If there's no stand-in, the page says so and changes nothing. The button is off 
 - **The sequence keeps its own copy of each level.** One is marked "Not in the library" exactly when the library has no rotation or reflection of its sheet, itself included. The mark is in the tray, in its details, and first among its notes in the download. Names, filters and searches play no part, and it doesn't wait for the library to be solved.
 - **However often you press the details' add-or-remove button or the key a, only the level that you had open comes or goes.** Once you've taken a level out that way, the details stay on it and offer "Add to sequence", even if it's hidden or "Not in the library", and that mark stays too. They stay until you open another level, or the search, the filter, the ticks, the limit or your levels change, in this tab or another. They stay in the same way on a level that you add while the library is being solved.
 - **When you can save, every file that you chose has been added or named as left out.** While any is still to be added, the editor says "Adding files…" and "Save and solve" is off. What you type meanwhile is kept, and if you cancel and discard, none of those files turns up later. The notice of files that were left out lasts until you choose more, and is added to if you do that before the earlier ones are in.
-- **Undo, in the tray, takes back one Suggest, plan, swap or Clear at each press,** latest first, as far as the last change by hand: adding, taking out, dragging or sorting. It has no time limit, and a press that changed nothing isn't a step. A change by hand, a change to the sequence in another tab, or a reload leaves nothing to undo. Changing the filter, the limit, the ticks or your levels doesn't.
-- **If your saved levels are damaged, the library says that they couldn't be read,** with the line and the reason, and points you to "Your levels". The saved text stays untouched. If the JSON round the text is what's damaged, there's no line to give: the editor opens empty, and the next save moves the old value to the storage key `sources.unread`. A damaged sequence opens empty, and the tray says that it couldn't be read. Damaged ticks open as none, with a notice above them.
+- **Undo, in the tray, takes back one Suggest, plan, swap or Clear at each press,** latest first, as far as the last change by hand: adding, taking out, dragging or sorting. It has no time limit, and a press that changed nothing isn't a step. A change by hand, a change to the sequence in another tab, or a reload leaves nothing to undo. Changing the filter, the limit, the ticks or your levels doesn't. Undo doesn't cover taking a level out, even one that's "Not in the library".
+- **If your saved levels are damaged, the library says that they couldn't be read,** with the line and the reason, and points you to "Your levels". The saved text stays untouched. If the JSON round the text is what's damaged, there's no line to give: the editor opens empty, and the next save moves the old value to the storage key `sources.unread`. A damaged sequence opens empty, and the tray says that it couldn't be read. The next change to the sequence replaces it. Damaged ticks open as none, with a notice above them.
 
 ## The puzzle
 
@@ -106,6 +107,10 @@ The proofs rest on three definitions, and tests check that each means what it sh
 - That only rotations and reflections count as duplicates. That's checked on every 2 by 3 and 3 by 3 sheet of rings, with or without diamonds. That duplicates get the same labels is checked on random levels and on the sample.
 
 Whole plans are compared with a planner that lists every run of lessons, on 250 shuffled parts of the sample. Swaps are compared with a walk round the library, at every place of 300 random sequences, whose levels may be turned or missing. That a level has the same role however it's turned is checked on random levels.
+
+That the details' button and the key a touch only the open level is checked after random searches, filters and changes to the library. That a tile, the tray and the header are in reach is checked on both sides of each width where the layout changes, at random heights from 320.
+
+Two scripts in test/ drive the built page, for what a page test can't see. One holds files back while it chooses, drops, types and cancels at random, and times a thousand of them. The other measures the contrast of the main screen's words in forced colors, which Chromium emulates.
 
 Also only tested are reading and writing levels, the editor's warnings, the notices of damage, the keys, the download, what the worker is given and sends back, the search by name, how Suggest spaces its middle levels, saving, and everything that's drawn or worded. The fold's animation was checked by eye. No test runs the page without a worker, since a test's always loads, but that was tried by hand.
 

@@ -1,5 +1,7 @@
 # Reviews
 
+Bugs 1 to 5 below have been fixed. The owner has settled the seven questions: all stay as they are, and README.md gives those limits.
+
 ## 2027-01-08, of 6eb2ce7
 
 Two bugs, both in the page. I found no wrong label, solution, plan or swap.
