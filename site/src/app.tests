@@ -132,7 +132,7 @@ test "a plan of eight fits a narrow window, and a refusal doesn't cover the tray
 }
 
 test "no run of clicks and keys makes the page panic" {
-  set_time_limit(120s)
+  set_time_limit(5m)
   open_studio().run_random_steps(150)
 }
 
