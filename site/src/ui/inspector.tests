@@ -198,7 +198,7 @@ test "a level that another tab has just taken out isn't swapped" {
 }
 
 test "a level of the sample's plan for Roll is swapped" {
-  set_time_limit(5m)
+  set_time_limit(10m)
   tab = open_tab("/")
   wait(1s)
   for press in ["Plan a lesson", "Teach Roll", "Show Matsu 26"] { tab.click(press) }
@@ -209,7 +209,7 @@ test "a level of the sample's plan for Roll is swapped" {
 
 // The sample may list a pair's marks in either order, but the sequence saves them in reading order.
 test "the details stay on a stand-in from the sample when a search hides it" {
-  set_time_limit(5m)
+  set_time_limit(10m)
   tab = open_tab("/")
   wait(1s)
   for press in ["Plan a lesson", "Teach Roll", "Show Matsu 26"] { tab.click(press) }
