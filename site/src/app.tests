@@ -1,5 +1,5 @@
 import random
-import test_tabs { BrowserTab, becomes_true, css, open_tab, wait }
+import test_tabs { BrowserTab, becomes_true, css, open_blank_tab, open_tab, wait }
 import ./helpers { long_course }
 import ./ui/fixture { open_studio }
 
@@ -15,6 +15,22 @@ test "the page opens on the sample, solved within four folds" {
 
   // Practice, then a lesson in each trick, and then Too soon.
   expect tab.texts(css(".roles .count")).join(" ") == "80 4 1 4 14 3 0 209"
+}
+
+test "the page opens on her saved work, with the usual limit if the saved one is out of range" {
+  (saved_limit, limit) = each((3, 3), (9, 4))
+  tab = open_blank_tab()
+  tab.resize(1440, 900)
+  tab.store(:local, "sources", `{"own_text":"Half\nabba\n\nEnds\naabb","includes_sample":false}`)
+  tab.store(:local, "fold-limit", "{saved_limit}")
+  tab.store(:local, "player", `{"known":["tuck"]}`)
+  tab.store(:local, "sequence", `"Half\nabba\n"`)
+  tab.visit("/")
+  wait(1s)
+  expect tab.texts(css(".tile .name")) == ["Half", "Ends"]
+  expect tab.texts(css(".limit [aria-pressed=true]")) == ["{limit}"]
+  expect tab.is_checked("Knows Tuck") and tab.texts(css(".stair .label")) == ["Half"]
+  expect tab.texts(css("[role=alert], .danger, .toast")).all(text => text.is_empty())
 }
 
 test "the keys walk through the levels and gather them, but not from the search field" {

@@ -175,3 +175,70 @@ test "a level that she takes out during a solve is then labeled by the new limit
   wait(1s)
   expect inspected(tab) == "Sleeve" and tab.texts(css(".verdict")) == ["Unsolved within 2 folds"]
 }
+
+const three_levels = "Half\nabba\n\nEnds\naabb\n\nSleeve\naab\nb.."
+
+test "two levels that have one name are told apart by their sheets" {
+  tab = open_studio("Twin\nabba\n\nTwin\naabb\n\nLast\naa.")
+  tab.press("j")
+  expect tab.count(css(".tile.selected")) == 1
+  expect tab.texts(css(".verdict")) == ["2 folds · difficulty 2.33"]
+  tab.press("a")
+  expect tab.texts(css(".stair :is(.label, .grade)")) == ["Twin", "2.33"]
+  for _ in 0..2 { tab.press("j") }
+  expect inspected(tab) == "Last"
+  tab.click("Show Twin")
+  expect tab.texts(css(".selected .difficulty")) == ["2.33"]
+}
+
+test "a hidden level is open while it's gathered, and the first tile is once its × takes it out" {
+  tab = open_studio(three_levels)
+  tab.click("Gather Sleeve")
+  tab.type("Find by name", "a")
+  tab.click("Show Sleeve")
+  expect inspected(tab) == "Sleeve" and tab.count(css(".tile.selected")) == 0
+  tab.click("Take out Sleeve")
+  expect inspected(tab) == "Half"
+}
+
+test "from a level that has no tile, both j and k go to the first tile" {
+  tab = open_studio(three_levels)
+  tab.click("Gather Half")
+  tab.type("Find by name", "e")
+  tab.click("Show Half")
+  tab.press(each("k", "j"))
+  expect inspected(tab) == "Ends"
+}
+
+test "a stand-in stays open when its swap is undone" {
+  tab = open_studio("Half\nabba\n\nWide\nabba..")
+  for press in ["Gather Half", "Swap for another", "Undo"] { tab.click(press) }
+  expect gathered(tab) == ["Half"] and inspected(tab) == "Wide"
+  expect tab.is_visible(add_button) and not tab.is_visible("Swap for another")
+}
+
+test "a gathered level keeps its old name, and selects the tile that has its very sheet" {
+  tab = open_studio("Boat\naabb")
+  tab.click("Gather Boat")
+  save_levels(tab, "Half\nabba\n\nShip\naabb\n\nLast\naa.")
+  wait(1s)
+  tab.click("Show Boat")
+  expect inspected(tab) == "Boat" and tab.texts(css(".selected .name")) == ["Ship"]
+  tab.press("j")
+  expect inspected(tab) == "Half"
+
+  save_levels(tab, "Half\nabba\n\nBoat\nbbaa")
+  wait(1s)
+  tab.click("Show Boat")
+  expect inspected(tab) == "Boat" and tab.count(css(".tile.selected")) == 0
+}
+
+test "the level that she last opened comes back, though she took out another meanwhile" {
+  tab = open_studio(three_levels)
+  for press in ["Gather Half", "Sleeve"] { tab.click(press) }
+  tab.type("Find by name", "a")
+  tab.click(remove_button)
+  expect gathered(tab) == [] and inspected(tab) == "Half"
+  tab.type("Find by name", "")
+  expect inspected(tab) == "Sleeve"
+}

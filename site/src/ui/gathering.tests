@@ -123,3 +123,11 @@ test "a level of the sample is marked once the sample is left out, and not while
   store_levels(tab, "")
   expect marked(tab) == ([true], [true])
 }
+
+test "an old tile that's still shown during a solve isn't marked, unless she gathers it" {
+  tab = open_studio("Boat\naabb")
+  store_levels(tab, "Kite\nabba")
+  expect tab.texts(css("#level-heading h2")) == ["Boat"] and tab.count(css(".missing")) == 0
+  tab.click("Gather Boat")
+  expect tab.texts(css(".missing")) == ["Not in the library", "Not in the library"]
+}

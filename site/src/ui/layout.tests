@@ -171,3 +171,18 @@ test "in a short window, a finger reaches the tray and comes back, and the detai
   swipe(tab, ".masthead", from: 60, to: 400)
   expect tab.bounding_box(css(".masthead")).y == 0.0
 }
+
+test "the details dock from 820 wide and the filters from 1120, and docking closes a drawer" {
+  tab = open_studio("Half\nabba\n\nEnds\naabb")
+  tab.resize(800, 900)
+  tab.click("Ends")
+  expect tab.texts(css(".drawer h2")) == ["Ends"]
+  tab.resize(820, 900)
+  expect tab.count(css(".drawer")) == 0 and tab.texts(css(".details h2")) == ["Ends"]
+  tab.resize(819, 900)
+  expect tab.count(css(".drawer, .details")) == 0
+  tab.resize(1119, 900)
+  expect tab.is_visible("Filter")
+  tab.resize(1120, 900)
+  expect not tab.is_visible("Filter")
+}

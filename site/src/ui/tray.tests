@@ -1,6 +1,6 @@
 import json
 import random
-import test_tabs { BrowserTab, becomes_true, css, wait }
+import test_tabs { BrowserTab, becomes_true, css, open_tab, wait }
 import ./fixture { levels, marks, open_studio, store_levels, style_of }
 
 with test_tabs
@@ -343,4 +343,24 @@ test "Undo stays under the pointer when the tray empties, and the tray fits the 
   expect not tab.overflows_horizontally(css(".about"))
   tab.click("Undo")
   expect gathered(tab) == [] and (tab.bounding_box("Undo").y - before.y).abs() < 2.0
+}
+
+test "during a solve, Suggest picks from the old levels, even those that differ only in ink" {
+  tab = open_studio("Half\nabba\n\nFlip\nbaab\n\nSleeve\naab\nb..")
+  for press in ["Limit of 2 folds", "Suggest"] { tab.click(press) }
+  expect tab.has_text(css(".summary"), "Solving")
+  wait(1s)
+  expect gathered(tab) == ["Half", "Flip", "Sleeve"]
+  expect tab.texts(css(".grade")) == ["1.66", "1.66", "Unsolved"]
+  expect tab.texts(css(".trend")) == ["3 levels, with 1 unsolved"]
+}
+
+test "Suggest spreads five levels over the sample, by difficulty alone" {
+  set_time_limit(5m)
+  tab = open_tab("/")
+  wait(1s)
+  tab.click("Suggest")
+  expect gathered(tab) == ["Nami 16", "Tsuru 25", "Kame 12", "Kame 39", "Tsuru 3"]
+  expect tab.texts(css(".grade")) == ["1.75", "2.50", "3.37", "4.20", "4.95"]
+  expect tab.texts(css(".too-soon")) == ["2 too soon"]
 }
