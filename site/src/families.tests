@@ -33,7 +33,7 @@ fn all_pairs(ink: Ink, width: Side, height: Side) -> List<Pair> {
   spots = all_spots(width, height)
   var pairs = List<Pair>()
   for i, first in spots {
-    pairs += spots[i + 1..].map(second => Pair { ink, first, second })
+    pairs += spots[i + 1..].map(second => Pair(ink, first, second))
   }
 
   pairs

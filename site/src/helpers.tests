@@ -22,12 +22,7 @@ pub fn scattered(seed: u32, largest_side: Int = 6) -> Level {
   var spots = all_spots(width, height)
   rng.shuffle(edit spots)
   count = 1 + rng.below(min(spots.size / 2, 1 + rng.below(4)))
-  pairs = List.filled_by(count, i => Pair {
-    ink: Ink.all[i],
-    first: spots[2 * i],
-    second: spots[2 * i + 1],
-  })
-
+  pairs = List.filled_by(count, i => Pair(Ink.all[i], spots[2 * i], spots[2 * i + 1]))
   Level { width, height, pairs }
 }
 

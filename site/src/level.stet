@@ -18,18 +18,27 @@ pub table Ink | letter: Char | plural: Str {
 
 pub const max_pairs = 4
 
-// The two marks of one ink. Which of them is `first` means nothing.
-pub data Pair { ink: Ink, first: Spot, second: Spot }
+// The two marks of one ink. They're kept in reading order, so that `==` on pairs, levels and drafts
+// goes only by what's drawn.
+pub type Pair { pub readonly ink: Ink, pub readonly first: Spot, pub readonly second: Spot }
+  claim not @second.is_before(@first)
+
+pub fn Pair.new(ink: Ink, a: Spot, b: Spot) -> Pair {
+  if b.is_before(a) { Pair { ink, first: b, second: a } } else { Pair { ink, first: a, second: b } }
+}
 
 pub data Level { width: Side, height: Side, pairs: List<Pair> }
   where 1 <= pairs.size <= max_pairs and every pair in pairs {
     pair.first.is_within(width, height) and pair.second.is_within(width, height)
   }
 
-// A level as the studio delivered it, under its name.
+// A level as the studio delivered it, under its name. Two drafts are the same level if they're `==`,
+// which takes both the name and the sheet.
 pub data Draft { name: Text, level: Level }
 
 pub fn Spot.is_within(self, width: Side, height: Side) -> Bool { @x < width and @y < height }
+
+fn Spot.is_before(self, other: Spot) -> Bool { (@y, @x) < (other.y, other.x) }
 
 pub fn Level.pair_at(self, spot: Spot) -> Pair? {
   @pairs.first_where(pair => pair.first == spot or pair.second == spot)
@@ -64,5 +73,5 @@ pub fn Level.orientations(self) -> List<Level> {
 }
 
 fn Pair.moved(self, move: fn(Spot) -> Spot) -> Pair {
-  Pair { ink: @ink, first: move(@first), second: move(@second) }
+  Pair(@ink, move(@first), move(@second))
 }

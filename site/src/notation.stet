@@ -93,7 +93,7 @@ fn read_pair(ink: Ink, title: Line, rows: [Line]) -> Pair? {
 
   match spots {
     [] => none
-    [first, second] => Pair { ink, first, second }
+    [first, second] => Pair(ink, first, second)
     else =>
       fail title.mistake("“{title.text}” needs 2 of the mark {ink.letter}, and has {spots.size}.")
   }

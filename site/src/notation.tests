@@ -9,7 +9,7 @@ fn complaint(text: Str) -> Text {
 test "reads levels, past comments, stray spaces and Windows line ends" {
   drafts = read_drafts("# Batch 7\r\n\r\n鶴 1\r\n b.. \r\n# tricky\r\n..b\r\n\r\n\r\nBoat\r\naa")
   expect drafts.map(draft => draft.name) == ["鶴 1", "Boat"]
-  pair = Pair { ink: :diamond, first: Spot { x: 0, y: 0 }, second: Spot { x: 2, y: 1 } }
+  pair = Pair(:diamond, Spot { x: 0, y: 0 }, Spot { x: 2, y: 1 })
   expect drafts[0].level == Level { width: 3, height: 2, pairs: [pair] }
 }
 
@@ -38,6 +38,14 @@ test "what's written reads back as the same sheet" (seed: u32) {
   expect (draft.name, draft.level.width, draft.level.height) == ("Crane", level.width, level.height)
   for spot in all_spots(level.width, level.height) {
     expect draft.level.ink_at(spot) == level.ink_at(spot)
+  }
+}
+
+// The page finds a gathered level in the library by `==`, after it has been saved as text.
+test "however a level is turned, it's equal to what's read back" (seed: u32) {
+  for level in scattered(seed).orientations() {
+    draft = Draft { name: "Crane", level }
+    expect read_drafts(write_draft(draft)) == [draft]
   }
 }
 

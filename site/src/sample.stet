@@ -67,7 +67,7 @@ fn inked(candidates: [(Spot, Spot)], count: Int) -> List<Pair> {
   for (first, second) in candidates {
     if pairs.size == count { break }
     if taken.has(first) or taken.has(second) { continue }
-    pairs.push(Pair { ink: Ink.all[pairs.size], first, second })
+    pairs.push(Pair(Ink.all[pairs.size], first, second))
     taken += [first, second]
   }
 

@@ -4,7 +4,8 @@ import ./profile { Profile }
 import ./tricks { Trick }
 
 test "every sample level is one that could have been typed in" {
-  expect read_drafts(sample_batch.map(write_draft).join("\n")).size == 480
+  expect sample_batch.size == 480
+  expect read_drafts(sample_batch.map(write_draft).join("\n")) == sample_batch
 }
 
 test "the sample has duplicates, dead ends, every length and a level for every trick" {

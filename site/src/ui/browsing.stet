@@ -4,7 +4,6 @@ import ../facets { Choice, Filter, Order, is_named }
 import ../families { Family }
 import ../level { Draft }
 import ../library { Entry, lacks }
-import ../symmetry { Turn }
 import ./catalog
 import ./gathering
 import ./layout
@@ -48,7 +47,7 @@ task unpin {
 }
 
 pub fn pick(draft: Draft) {
-  if not (@pinned_entry is some(entry) and is_copy(entry, draft)) { @pinned = none }
+  if not (@pinned_entry is some(entry) and entry.family.original == draft) { @pinned = none }
   @picked = draft
   layout.bring_up(:details)
 }
@@ -87,10 +86,5 @@ pub fn clear() {
 
 fn find(entries: [Entry], draft: Draft?) -> Entry? {
   wanted = try draft
-  entries.first_where(entry => is_copy(entry, wanted))
-}
-
-// A saved copy may have a pair's two marks in the other order, so `==` would miss it.
-fn is_copy(entry: Entry, draft: Draft) -> Bool {
-  entry.name() == draft.name and Turn.same.makes(entry.level(), draft.level)
+  entries.first_where(entry => entry.family.original == wanted)
 }

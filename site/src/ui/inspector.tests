@@ -207,7 +207,7 @@ test "a level of the sample's plan for Roll is swapped" {
   expect swapped(tab) == "Ume 7, Kumo 57, Yuki 36" and is_refused(tab)
 }
 
-// The sample may list a pair's marks in either order, but the sequence saves them in reading order.
+// The sample is generated and the sequence is read from text, but their levels have to be equal.
 test "the details stay on a stand-in from the sample when a search hides it" {
   set_time_limit(10m)
   tab = open_tab("/")
