@@ -21,6 +21,13 @@ pub fn Entry.new(family: Family, limit: Limit) -> Entry {
   Entry { family, limit, profile: Profile.of(family.original.level, limit) }
 }
 
+// A level by itself, outside any library, and so with no duplicates.
+pub fn Entry.lone(draft: Draft, limit: Limit) -> Entry {
+  family = Family { original: draft, twins: [] }
+  Entry { family, limit, profile: Profile.of(draft.level, limit) }
+}
+
+pub fn Entry.draft(self) -> read Draft { @family.original }
 pub fn Entry.name(self) -> Str { @family.original.name }
 pub fn Entry.level(self) -> read Level { @family.original.level }
 

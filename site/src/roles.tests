@@ -1,4 +1,3 @@
-import ./families { Family }
 import ./helpers { lesson_levels, moves, scattered, tricks_numbered }
 import ./level { Draft }
 import ./library { Library }
@@ -54,8 +53,7 @@ test "whatever is known, each sample level has the one role that fits, and the p
 
 test "a level has the same role however it's turned" (seed: u32, known: List<Trick>) {
   roles = scattered(seed, largest_side: 4).orientations().map(level => {
-    entry = Entry(Family { original: Draft { name: "Test", level }, twins: [] }, 3)
-    role_of(entry, TrickSet.of(known))
+    role_of(Entry.lone(Draft { name: "Test", level }, 3), TrickSet.of(known))
   })
 
   expect roles.all(role => role == roles[0])

@@ -1,5 +1,4 @@
 // A short run of levels, in the order that a player would meet them.
-import ./families { Family }
 import ./level { Draft, Level }
 import ./library { Entry }
 import ./solver { Limit }
@@ -45,6 +44,7 @@ pub fn Sequence.new() -> Sequence { Sequence { entries: [] } }
 // Keeps the levels in the order that they're given.
 pub fn Sequence.of(entries: [Entry]) -> Sequence {
   claim if entries.size <= max_length and are_different(entries) { result.entries == entries }
+  claim every entry in result.entries { entries.has(entry) }
 
   var sequence = Sequence()
   for entry in entries { sequence.insert(sequence.entries.size, entry) }
@@ -58,12 +58,7 @@ pub fn Sequence.restore(drafts: [Draft], limit: Limit) -> Sequence {
     result.entries.map(entry => entry.family.original) == drafts
   }
 
-  var sequence = Sequence()
-  for original in drafts {
-    sequence.insert(sequence.entries.size, Entry(Family { original, twins: [] }, limit))
-  }
-
-  sequence
+  Sequence.of(drafts.map(draft => Entry.lone(draft, limit)))
 }
 
 spec fn are_different_drafts(drafts: [Draft]) -> Bool {

@@ -2,9 +2,7 @@ import ./helpers { sheet }
 import ./library { Library }
 import ./sample { sample_batch }
 
-fn entry_of(rows: Str) -> Entry {
-  Entry(Family { original: Draft { name: rows, level: sheet(rows) }, twins: [] }, 4)
-}
+fn entry_of(rows: Str) -> Entry { Entry.lone(Draft { name: rows, level: sheet(rows) }, 4) }
 
 fn names(sequence: Sequence) -> List<Text> { sequence.entries.map(entry => "{entry.name()}") }
 
@@ -35,7 +33,7 @@ test "a level goes after its equals, and the others keep the order that they wer
 
 test "a saved sequence that was edited by hand loses its duplicates, and all past the eighth" {
   rows = ["aabb", "bbaa", "aa", "aa.", "a.a", "aa..", ".aa.", "a.a.", "a..a", "abba"]
-  sequence = Sequence.restore(rows.map(row => entry_of(row).family.original), 2)
+  sequence = Sequence.restore(rows.map(row => entry_of(row).draft()), 2)
   expect names(sequence) == ["aabb", "aa", "aa.", "a.a", "aa..", ".aa.", "a.a.", "a..a"]
 }
 

@@ -1,7 +1,6 @@
 // Which of the library's levels the designer is looking at.
 import unicode
 import ../facets { Choice, Filter, Order, is_named }
-import ../families { Family }
 import ../level { Draft }
 import ../library { Entry, lacks }
 import ./catalog
@@ -32,7 +31,7 @@ live gathered_pick = find(gathering.sequence.entries, @picked)
 
 live pinned_entry = @pinned.map(original => {
   find(catalog.library.entries, @pinned)
-    else Entry(Family { original, twins: [] }, catalog.library.limit)
+    else Entry.lone(original, catalog.library.limit)
 })
 
 // Whether the selected level is, or has just been, a gathered one whose sheet has left the library.
@@ -47,7 +46,7 @@ task unpin {
 }
 
 pub fn pick(draft: Draft) {
-  if not (@pinned_entry is some(entry) and entry.family.original == draft) { @pinned = none }
+  if not (@pinned_entry is some(entry) and entry.draft() == draft) { @pinned = none }
   @picked = draft
   layout.bring_up(:details)
 }
@@ -59,9 +58,9 @@ pub fn set_search(text: Str) { @search = text }
 pub fn set_order(new_order: Order) { @order = new_order }
 
 pub fn pick_neighbor(offset: Int) {
-  at = @shown.find_where(entry => entry.family.original == @selected?.family.original)
+  at = @shown.find_where(entry => entry.draft() == @selected?.draft())
   neighbor = @shown.get(at.map(it => it + offset) else 0) else return
-  pick(neighbor.family.original)
+  pick(neighbor.draft())
   Window.scroll_into_view("selected-tile")
 }
 
@@ -69,7 +68,7 @@ pub fn pick_neighbor(offset: Int) {
 // a solve ends, so then it's pinned.
 pub fn toggle_selected() {
   entry = @selected else return
-  if gathering.sequence.has(entry.level()) or catalog.is_solving { @pinned = entry.family.original }
+  if gathering.sequence.has(entry.level()) or catalog.is_solving { @pinned = entry.draft() }
   gathering.toggle(entry)
 }
 
@@ -86,5 +85,5 @@ pub fn clear() {
 
 fn find(entries: [Entry], draft: Draft?) -> Entry? {
   wanted = try draft
-  entries.first_where(entry => entry.family.original == wanted)
+  entries.first_where(entry => entry.draft() == wanted)
 }

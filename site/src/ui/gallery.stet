@@ -15,7 +15,7 @@ import ./role_badge { RoleBadge }
 import ./wording { choice_text, difficulty_text, mistake_text, verdict }
 
 pub view Gallery() {
-  live selected_level = browsing.selected?.family.original.level
+  live selected_level = browsing.selected?.draft().level
 
   <section class="gallery" aria-label="Levels">
     <Toolbar/>
@@ -99,7 +99,7 @@ view Tile(entry: Entry, is_selected: Bool) {
       <button
         class="plain name"
         aria-current={is_selected}
-        on.click={browsing.pick(entry.family.original)}
+        on.click={browsing.pick(entry.draft())}
       >
         {entry.name()}
       </button>

@@ -71,7 +71,7 @@ pub fn swap_out(level: Level, candidates: [Entry]) -> Draft? {
   }
 
   start_over(swapped)
-  swapped.entries[at].family.original
+  swapped.entries[at].draft()
 }
 
 pub fn undo() {
@@ -100,13 +100,12 @@ fn change(make_change: fn(edit Sequence)) {
 fn forget_steps() { @history = History(@saved.value) }
 
 fn text_of(gathered: Sequence) -> Text {
-  gathered.entries.map(entry => write_draft(entry.family.original)).join("\n")
+  gathered.entries.map(entry => write_draft(entry.draft())).join("\n")
 }
 
 // The file can be opened again under “Your levels”, since its notes are comments.
 pub fn download() {
-  text =
-    @sequence.entries.map(entry => write_draft(entry.family.original) + notes(entry)).join("\n")
+  text = @sequence.entries.map(entry => write_draft(entry.draft()) + notes(entry)).join("\n")
   Files.download(File([text], "sequence.txt"))
 }
 

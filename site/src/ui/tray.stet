@@ -30,8 +30,8 @@ pub view Tray() {
         label="Sequence"
         flow={:across}
         items={entries}
-        id={entry => entry.family.original.level}
-        name={entry => entry.family.original.name}
+        id={entry => entry.draft().level}
+        name={entry => entry.draft().name}
         on.move={gathering.move(value.from.index, value.to.index)}
       >
         view row(entry) { <Stair entry={entry}/> }
@@ -122,7 +122,7 @@ view Stair(entry: Entry) {
     class="stair"
     class.dips={dips}
     style.--rise="{(difficulty else 0) / (max_limit + 1)}%"
-    on.click={browsing.pick(entry.family.original)}
+    on.click={browsing.pick(entry.draft())}
   >
     <span class="riser"><Drawing picture={Picture(entry.level())}/></span>
     <button class="plain label" aria-label="Show {entry.name()}">{entry.name()}</button>
