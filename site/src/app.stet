@@ -4,7 +4,6 @@ import widgets/shortcuts
 import widgets/toasts
 import widgets/tooltips
 import ./solver { max_limit }
-import ./ui/browsing
 import ./ui/catalog
 import ./ui/facet_panel { FacetPanel }
 import ./ui/gallery { Gallery }
@@ -12,6 +11,7 @@ import ./ui/help { Help, Shortcut, commands }
 import ./ui/inspector { Inspector }
 import ./ui/layout { SidePanel }
 import ./ui/level_editor { LevelEditor }
+import ./ui/selection
 import ./ui/tray { Tray }
 import ./ui/wording { folds_text }
 
@@ -19,9 +19,9 @@ var shows_help = false
 
 fn run(shortcut: Shortcut) {
   match shortcut {
-    :next_level => browsing.pick_neighbor(1)
-    :previous_level => browsing.pick_neighbor(-1)
-    :gather => browsing.toggle_selected()
+    :next_level => selection.pick_neighbor(1)
+    :previous_level => selection.pick_neighbor(-1)
+    :gather => selection.add_or_remove()
     :help => @shows_help = true
   }
 }

@@ -12,17 +12,16 @@ import ./gathering
 import ./layout
 import ./player
 import ./role_badge { RoleBadge }
+import ./selection
 import ./wording { choice_text, difficulty_text, mistake_text, verdict }
 
 pub view Gallery() {
-  live selected_level = browsing.selected?.draft().level
-
   <section class="gallery" aria-label="Levels">
     <Toolbar/>
     if catalog.is_damaged { <DamageNotice/> }
     <ul class="tiles" class.stale={catalog.is_solving}>
       for entry in browsing.shown key entry.level() {
-        <Tile entry={entry} is_selected={entry.level() == @selected_level}/>
+        <Tile entry={entry} is_selected={entry.level() == selection.sheet}/>
       }
     </ul>
     if browsing.shown.is_empty() {
@@ -99,7 +98,7 @@ view Tile(entry: Entry, is_selected: Bool) {
       <button
         class="plain name"
         aria-current={is_selected}
-        on.click={browsing.pick(entry.draft())}
+        on.click={selection.pick(entry.draft())}
       >
         {entry.name()}
       </button>

@@ -4,7 +4,7 @@ import storage
 import widgets/toasts
 import ../history { History }
 import ../level { Draft, Level }
-import ../library { Entry, lacks }
+import ../library { Entry }
 import ../notation { find_mistake, read_drafts, write_draft }
 import ../plan { plan }
 import ../roles { given_solution, known_at, role_at, role_of }
@@ -13,8 +13,9 @@ import ../swap { swap }
 import ../trick_set { TrickSet }
 import ../tricks { Trick }
 import ./catalog
+import ./missing { is_missing, missing_mark }
 import ./player
-import ./wording { fold_text, missing_mark, role_text, verdict }
+import ./wording { fold_text, role_text, verdict }
 
 // The levels themselves are saved, so a sequence outlasts any change to the library.
 live saved = storage.slot("sequence", "", on.outside_change: forget_steps())
@@ -27,9 +28,6 @@ pub live roles =
   List.filled_by(@sequence.entries.size, at => role_at(@sequence.entries, player.ticked, at))
 
 pub var history = History(@saved.value)
-
-// Whether this is a gathered level whose sheet has left the library.
-pub fn is_missing(level: Level) -> Bool { @sequence.has(level) and lacks(catalog.batch, level) }
 
 // What the player knows on meeting this level, which is more than the ticks if it follows a lesson.
 pub fn known_before(level: Level) -> TrickSet {

@@ -5,15 +5,16 @@ import ../library { Entry }
 import ../profile { Profile }
 import ../roles { given_solution, role_of, unknown_tricks }
 import ../trick_set { TrickSet }
-import ./browsing
 import ./catalog
 import ./evidence { Evidence, Twins }
 import ./gathering
+import ./missing { is_missing, missing_mark }
 import ./playtest { Playtest }
 import ./preview { Preview }
 import ./role_badge { RoleBadge }
+import ./selection
 import ./stage { Stage }
-import ./wording { difficulty_text, folds_text, missing_mark, unknown_text, verdict }
+import ./wording { difficulty_text, folds_text, unknown_text, verdict }
 
 table Mode | label: Str {
   watching | "Solutions"
@@ -23,7 +24,7 @@ table Mode | label: Str {
 var mode = Mode.watching
 
 pub view Inspector() {
-  if browsing.selected is some(entry) {
+  if selection.entry is some(entry) {
     known = gathering.known_before(entry.level())
     <Heading entry={entry}/>
     <Teaching entry={entry} known={known}/>
@@ -54,6 +55,7 @@ pub view Inspector() {
 
 view Heading(entry: Entry) {
   live is_gathered = gathering.sequence.has(entry.level())
+  live is_marked = is_missing(entry.level())
 
   // A new level is shown from its top, wherever the last was scrolled to.
   task reveal_top {
@@ -69,10 +71,10 @@ view Heading(entry: Entry) {
         {verdict(entry)}
         if entry.profile is some(profile) { " · difficulty {difficulty_text(profile.difficulty)}" }
       </p>
-      if browsing.is_selected_missing { <p class="missing badge warning">{missing_mark}</p> }
+      if @is_marked { <p class="missing badge warning">{missing_mark}</p> }
     </hgroup>
     <div class="actions">
-      <button class="small" on.click={browsing.toggle_selected()}>
+      <button class="small" on.click={selection.add_or_remove()}>
         if @is_gathered {
           "Remove from sequence"
         } else {
@@ -83,7 +85,7 @@ view Heading(entry: Entry) {
         <button
           class="small"
           disabled={entry.profile is none or catalog.is_solving}
-          on.click={browsing.swap_selected()}
+          on.click={selection.swap()}
         >
           <Icon name={icons.repeat}/>"Swap for another"
         </button>

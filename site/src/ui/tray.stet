@@ -10,9 +10,11 @@ import ./browsing
 import ./catalog
 import ./drawing { Drawing }
 import ./gathering
+import ./missing { is_missing, missing_mark }
 import ./player
 import ./role_badge { RoleBadge }
-import ./wording { difficulty_text, missing_mark }
+import ./selection
+import ./wording { difficulty_text }
 
 pub view Tray() {
   entries = gathering.sequence.entries
@@ -114,7 +116,7 @@ view Planner() {
 }
 
 view Stair(entry: Entry) {
-  at = gathering.sequence.entries.find_where(other => other.level() == entry.level()) else return
+  at = gathering.sequence.position_of(entry.level()) else return
   dips = gathering.sequence.dips_at(at)
   difficulty = entry.profile?.difficulty
 
@@ -122,7 +124,7 @@ view Stair(entry: Entry) {
     class="stair"
     class.dips={dips}
     style.--rise="{(difficulty else 0) / (max_limit + 1)}%"
-    on.click={browsing.pick(entry.draft())}
+    on.click={selection.pick(entry.draft())}
   >
     <span class="riser"><Drawing picture={Picture(entry.level())}/></span>
     <button class="plain label" aria-label="Show {entry.name()}">{entry.name()}</button>
@@ -131,7 +133,7 @@ view Stair(entry: Entry) {
       if dips { " ↓" }
     </span>
     if gathering.roles[at] is some(role) { <RoleBadge role={role}/> }
-    if gathering.is_missing(entry.level()) {
+    if is_missing(entry.level()) {
       <span class="missing badge warning">{missing_mark}</span>
     }
   </div>

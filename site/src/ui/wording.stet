@@ -6,8 +6,6 @@ import ../notation { Mistake }
 import ../roles { Role }
 import ../tricks { Match, Trick }
 
-pub const missing_mark = "Not in the library"
-
 pub fn folds_text(count: Int) -> Text { count.with_noun("fold", "folds") }
 
 pub fn difficulty_text(hundredths: Int) -> Text {
