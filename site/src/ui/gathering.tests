@@ -3,6 +3,7 @@ import random
 import test_tabs { BrowserTab, css, wait }
 import ../helpers { sheet }
 import ../level { Draft }
+import ../notation { write_draft }
 import ../sample { sample_batch }
 import ./fixture { open_studio, save_levels, store_levels }
 

@@ -8,11 +8,13 @@ import ../solver { max_limit }
 import ../tricks { Trick }
 import ./browsing
 import ./catalog
+import ./download { download_sequence }
 import ./drawing { Drawing }
 import ./gathering
 import ./missing { is_missing, missing_mark }
 import ./player
 import ./role_badge { RoleBadge }
+import ./saved_sequence
 import ./selection
 import ./wording { difficulty_text }
 
@@ -54,7 +56,7 @@ view Summary(count: Int) {
       </span>
     </div>
     <p class="trend" role="status">
-      if gathering.is_damaged {
+      if saved_sequence.is_damaged {
         <span class="danger">"What was saved couldn't be read."</span>
       } else if not gathering.sequence.is_rising() {
         <span class="warning">"The difficulty dips. "</span>
@@ -78,7 +80,7 @@ view Summary(count: Int) {
       >
         <Icon name={icons.trending_up}/>"Suggest"
       </button>
-      <button class="small ghost" disabled={count == 0} on.click={gathering.download()}>
+      <button class="small ghost" disabled={count == 0} on.click={download_sequence()}>
         "Download"
       </button>
       <button class="small ghost" disabled={count == 0} on.click={gathering.clear()}>
@@ -86,8 +88,8 @@ view Summary(count: Int) {
       </button>
       <button
         class="small ghost"
-        disabled={not gathering.history.can_undo()}
-        on.click={gathering.undo()}
+        disabled={not saved_sequence.can_undo}
+        on.click={saved_sequence.undo()}
       >
         "Undo"
       </button>
