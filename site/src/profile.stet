@@ -17,12 +17,13 @@ pub type Profile {
   pub readonly solutions: List<List<Fold>>,
   // The tricks that each of those solutions uses.
   pub readonly tricks: List<TrickSet>,
+  // The tricks that all of them use, and those that at least one does.
+  pub readonly required: TrickSet,
+  pub readonly possible: TrickSet,
   pub readonly good_openings: List<Fold>,
   pub readonly opening_count: Size,
   // In hundredths: the folds that it takes, plus the share of opening folds that lead astray.
   pub readonly difficulty: Size,
-  required: List<Trick>,
-  possible: List<Trick>,
 }
   claim not @solutions.is_empty()
   claim every folds: List<Fold> { @solutions.has(folds) == is_shortest_solution(@level, folds) }
@@ -77,9 +78,9 @@ pub fn Profile.of(level: Level, limit: Limit) -> Profile? {
     tricks.any(used => used.has(trick)) == solutions.any(folds => uses(level, folds, trick))
   }
 
-  required = Trick.all.filter(trick => tricks.all(used => used.has(trick)))
-  possible = Trick.all.filter(trick => tricks.any(used => used.has(trick)))
-  Profile { level, solutions, tricks, good_openings, opening_count, difficulty, required, possible }
+  required = TrickSet.of(Trick.all.filter(trick => tricks.all(used => used.has(trick))))
+  possible = TrickSet.of(Trick.all.filter(trick => tricks.any(used => used.has(trick))))
+  Profile { level, solutions, tricks, required, possible, good_openings, opening_count, difficulty }
 }
 
 fn tricks_in(level: Level, folds: [Fold]) -> TrickSet {

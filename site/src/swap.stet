@@ -3,7 +3,7 @@ import ./library { Entry, Library }
 import ./roles { known_at, role_at, role_of }
 import ./sequence { Sequence, rank }
 import ./symmetry { are_twins, turn_between }
-import ./trick_set { TrickSet }
+import ./trick_set { TrickSet, equal_sets_have_the_same_tricks }
 import ./tricks { Trick }
 
 part proofs/swap
@@ -102,10 +102,9 @@ fn are_alike(a: Entry, b: Entry, known: TrickSet) -> Bool {
   claim result == (have_same_demands(b, a) and role_of(a, known) == role_of(b, known))
 
   (some(first), some(second)) = (a.profile, b.profile) else return false
+  proof equal_sets_have_the_same_tricks(first.required, second.required)
   first.fold_count() == second.fold_count()
-    and Trick.all.all(
-      trick => (first.need(trick) == :required) == (second.need(trick) == :required)
-    )
+    and first.required == second.required
     and role_of(a, known) == role_of(b, known)
 }
 

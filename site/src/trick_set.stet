@@ -38,6 +38,10 @@ pub fn TrickSet.size(self) -> Int { Trick.all.count(trick => @has(trick)) }
 
 pub fn TrickSet.list(self) -> List<Trick> { Trick.all.filter(trick => @has(trick)) }
 
+pub proof fn equal_sets_have_the_same_tricks(a: TrickSet, b: TrickSet) {
+  claim (a == b) == every trick: Trick { a.has(trick) == b.has(trick) }
+}
+
 test "a set has each of its tricks once, in the usual order" (
   some_tricks: List<Trick>,
   others: List<Trick>,

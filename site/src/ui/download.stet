@@ -3,7 +3,6 @@ import browser
 import ../library { Entry }
 import ../notation { write_draft }
 import ../roles { given_solution, role_of }
-import ../tricks { Trick }
 import ./gathering
 import ./missing { is_missing, missing_mark }
 import ./wording { fold_text, role_text, verdict }
@@ -21,9 +20,7 @@ fn notes(entry: Entry) -> Text {
   profile = entry.profile else return text
   known = gathering.known_before(entry.level())
   if role_of(entry, known) is some(role) { text.add("# {role_text(role)}\n") }
-  for trick in Trick.all {
-    if profile.need(trick) == :required { text.add("# Requires: {trick.label}\n") }
-  }
+  for trick in profile.required.list() { text.add("# Requires: {trick.label}\n") }
 
   folds = profile.solutions[given_solution(profile, known)]
   for i, fold in folds { text.add("# {i + 1}. {fold_text(fold)}\n") }

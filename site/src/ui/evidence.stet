@@ -2,7 +2,7 @@
 import ../families { Twin }
 import ../picture { Picture }
 import ../profile { Need, Profile }
-import ../tricks { Trick, uses }
+import ../tricks { Trick }
 import ./drawing { Drawing }
 
 // Its buttons send `on.show` with the position of a solution that makes their point.
@@ -16,9 +16,7 @@ pub view Evidence(profile: Profile, on.show: Size) {
         }
       }
     </ul>
-    if Trick.all.all(trick => profile.need(trick) == :unused) {
-      <p>"None of them uses a trick."</p>
-    }
+    if profile.possible.is_empty() { <p>"None of them uses a trick."</p> }
   </section>
   <section>
     <h3>"Good openings: {profile.good_openings.size} of {profile.opening_count}"</h3>
@@ -33,7 +31,7 @@ pub view Evidence(profile: Profile, on.show: Size) {
 }
 
 view TrickRow(profile: Profile, trick: Trick, on.show: Size) {
-  using = profile.solutions.map(folds => uses(profile.level, folds, trick))
+  using = profile.tricks.map(used => used.has(trick))
 
   <li>
     <span class="tag" class.avoidable={profile.need(trick) != :required}>{trick.label}</span>

@@ -4,7 +4,6 @@ import ../facets { Order }
 import ../library { Entry }
 import ../picture { Picture }
 import ../roles { role_of }
-import ../tricks { Trick }
 import ./browsing
 import ./catalog
 import ./drawing { Drawing }
@@ -114,8 +113,8 @@ view Tile(entry: Entry, is_selected: Bool) {
     </span>
     if role_of(entry, player.ticked) is some(role) { <RoleBadge role={role}/> }
     <span class="tags">
-      for trick in Trick.all if entry.profile?.need(trick) == :required {
-        <span class="tag">{trick.label}</span>
+      if entry.profile is some(profile) {
+        for trick in profile.required.list() { <span class="tag">{trick.label}</span> }
       }
     </span>
     <button
