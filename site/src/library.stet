@@ -3,7 +3,7 @@ import ./families { Family, families }
 import ./level { Draft, Level }
 import ./profile { Profile }
 import ./solver { Limit, is_beyond }
-import ./symmetry { are_twins, turn_between, twins_of_twins_are_twins }
+import ./symmetry { are_duplicates, are_twins, twins_of_twins_are_twins }
 
 pub type Entry {
   pub readonly family: Family,
@@ -53,7 +53,7 @@ pub fn Library.duplicate_count(self) -> Int { @entries.sum(entry => entry.family
 
 // Whether a batch's library lacks this sheet. That's known before the library has been solved.
 pub fn lacks(drafts: [Draft], level: Level) -> Bool {
-  drafts.all(draft => turn_between(draft.level, level) is none)
+  not drafts.any(draft => are_duplicates(draft.level, level))
 }
 
 pub proof fn lacks_agrees_with_the_library(drafts: [Draft], level: Level, limit: Limit) {

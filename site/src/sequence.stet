@@ -2,7 +2,7 @@
 import ./level { Draft, Level }
 import ./library { Entry }
 import ./solver { Limit }
-import ./symmetry { are_twins, turn_between, twins_are_mutual }
+import ./symmetry { are_duplicates, are_twins, twins_are_mutual }
 
 pub const max_length = 8
 const suggested_length = 5
@@ -161,14 +161,14 @@ pub fn Sequence.is_full(self) -> Bool { @entries.size == max_length }
 pub fn Sequence.has(self, level: Level) -> Bool {
   claim result == any entry in @entries { are_twins(entry.level(), level) }
 
-  @entries.any(entry => turn_between(entry.level(), level) is not none)
+  @entries.any(entry => are_duplicates(entry.level(), level))
 }
 
 pub fn Sequence.position_of(self, level: Level) -> Size? {
   claim (result is not none) == @has(level)
   claim if result is some(at) { are_twins(@entries[at].level(), level) }
 
-  @entries.find_where(entry => turn_between(entry.level(), level) is not none)
+  @entries.find_where(entry => are_duplicates(entry.level(), level))
 }
 
 // Whether the level at this position is easier than the one before it.
@@ -221,7 +221,7 @@ pub fn Sequence.replace(edit self, at: Size, entry: Entry) {
 pub fn Sequence.remove(edit self, level: Level) {
   claim @entries == (old @entries).filter(entry => not are_twins(entry.level(), level))
 
-  @entries.retain(entry => turn_between(entry.level(), level) is none)
+  @entries.retain(entry => not are_duplicates(entry.level(), level))
 }
 
 pub fn Sequence.move(edit self, from: Size, to: Size) {

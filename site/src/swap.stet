@@ -2,7 +2,7 @@
 import ./library { Entry, Library }
 import ./roles { known_at, role_at, role_of }
 import ./sequence { Sequence, rank }
-import ./symmetry { are_twins, turn_between }
+import ./symmetry { are_duplicates, are_twins }
 import ./trick_set { TrickSet, equal_sets_have_the_same_tricks }
 import ./tricks { Trick }
 
@@ -133,7 +133,6 @@ fn next_after(present: Entry, stand_ins: [Entry], library: Library) -> Entry? {
 
 // Difficulty, and then order of delivery, in which a level that's not in the library is last.
 fn order_of(entry: Entry, library: Library) -> (Int, Int) {
-  delivered =
-    library.entries.find_where(other => turn_between(other.level(), entry.level()) is not none)
+  delivered = library.entries.find_where(other => are_duplicates(other.level(), entry.level()))
   (rank(entry), delivered else library.entries.size)
 }

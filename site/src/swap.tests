@@ -4,6 +4,7 @@ import ./level { Draft }
 import ./notation { read_drafts }
 import ./plan { plan }
 import ./sample { sample_batch }
+import ./symmetry { turn_between }
 
 fn drafts_of(text: Str) -> List<Draft> {
   read_drafts(text) catch mistake { panic("{mistake.reason}") }

@@ -44,6 +44,13 @@ pub fn turn_between(level: Level, turned: Level) -> Turn? {
   Turn.all.first_where(turn => turn.makes(level, turned))
 }
 
+// Whether they're one sheet, in any orientation. Claims use `are_twins`, which code can't call.
+pub fn are_duplicates(a: Level, b: Level) -> Bool {
+  claim result == are_twins(a, b)
+
+  turn_between(a, b) is not none
+}
+
 pub proof fn twins_are_mutual(a: Level, b: Level) {
   require are_twins(a, b)
   claim are_twins(b, a)
