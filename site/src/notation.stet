@@ -11,21 +11,20 @@ import ./level { Draft, Ink, Level, Pair, Side, Spot, max_side }
 // Some editors begin a file with this.
 const byte_order_mark = "\u{FEFF}"
 
-pub data Mistake { line_number: Int, reason: Text }
-
-// A line that can be read, but perhaps not as it was meant.
-pub data Warning { line_number: Int, reason: Text }
+// What's wrong with one line. A mistake stops the text from being read. A warning is for a line
+// that can be read, but perhaps not as it was meant.
+pub data Remark { line_number: Int, reason: Text }
 
 type Line { number: Int, text: Text }
 
 // A level's name and rows, and the comments that are under its name.
 type Paragraph { lines: List<Line> = [], comments: List<Line> = [] }
 
-pub fn read_drafts(text: Str) -> List<Draft> fails Mistake {
+pub fn read_drafts(text: Str) -> List<Draft> fails Remark {
   paragraphs(text).map(paragraph => read_draft(paragraph.lines))
 }
 
-pub fn find_mistake(text: Str) -> Mistake? {
+pub fn find_mistake(text: Str) -> Remark? {
   _ = read_drafts(text) catch mistake { return mistake }
   none
 }
@@ -50,7 +49,7 @@ fn paragraphs(text: Str) -> List<Paragraph> {
   found
 }
 
-fn Line.mistake(self, reason: Str) -> Mistake { Mistake { line_number: @number, reason } }
+fn Line.remark(self, reason: Str) -> Remark { Remark { line_number: @number, reason } }
 
 fn read_draft(lines: [Line]) -> Draft {
   title = lines[0]
@@ -58,24 +57,24 @@ fn read_draft(lines: [Line]) -> Draft {
 
   // Otherwise a level with no name would quietly lose its top row.
   if is_row(title.text) {
-    fail title.mistake("This looks like a row. Put a name above it.")
+    fail title.remark("This looks like a row. Put a name above it.")
   }
 
-  if rows.is_empty() { fail title.mistake("“{title.text}” has no rows under it.") }
+  if rows.is_empty() { fail title.remark("“{title.text}” has no rows under it.") }
 
   too_large = "A sheet is at most {max_side} by {max_side} squares."
-  height = Side.of(rows.size) else fail rows[max_side].mistake(too_large)
-  width = Side.of(rows[0].text.char_count()) else fail rows[0].mistake(too_large)
+  height = Side.of(rows.size) else fail rows[max_side].remark(too_large)
+  width = Side.of(rows[0].text.char_count()) else fail rows[0].remark(too_large)
   for row in rows {
     if not is_row(row.text) {
-      fail row.mistake("A row has only dots and the letters a to d.")
+      fail row.remark("A row has only dots and the letters a to d.")
     }
 
-    if row.text.size != width { fail row.mistake("This row isn't as long as the first.") }
+    if row.text.size != width { fail row.remark("This row isn't as long as the first.") }
   }
 
   pairs = Ink.all.filter_map(ink => read_pair(ink, title, rows))
-  if pairs.is_empty() { fail title.mistake("“{title.text}” has no marks.") }
+  if pairs.is_empty() { fail title.remark("“{title.text}” has no marks.") }
   Draft { name: title.text, level: Level { width, height, pairs } }
 }
 
@@ -95,13 +94,13 @@ fn read_pair(ink: Ink, title: Line, rows: [Line]) -> Pair? {
     [] => none
     [first, second] => Pair(ink, first, second)
     else =>
-      fail title.mistake("“{title.text}” needs 2 of the mark {ink.letter}, and has {spots.size}.")
+      fail title.remark("“{title.text}” needs 2 of the mark {ink.letter}, and has {spots.size}.")
   }
 }
 
 // The names and comments that may have been meant as rows, in line order.
-pub fn find_warnings(text: Str) -> List<Warning> {
-  var found = List<Warning>()
+pub fn find_warnings(text: Str) -> List<Remark> {
+  var found = List<Remark>()
   for paragraph in paragraphs(text) {
     [title, top_row, ..] = paragraph.lines else continue
     width = top_row.text.char_count()
@@ -112,13 +111,13 @@ pub fn find_warnings(text: Str) -> List<Warning> {
 
     if title.text.char_count() == width and strays == 1 {
       reason = "“{title.text}” is read as a name, but could be a row with a typo."
-      found.push(Warning { line_number: title.number, reason })
+      found.push(title.remark(reason))
     }
 
     for comment in paragraph.comments {
       if comment.text.char_count() == width and is_row(comment.text.replace("#", "")) {
         reason = "“{comment.text}” is skipped as a comment, but could be a row."
-        found.push(Warning { line_number: comment.number, reason })
+        found.push(comment.remark(reason))
       }
     }
   }

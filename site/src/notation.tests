@@ -56,8 +56,8 @@ test "no text makes the reader panic" (lines: List<Text>) {
 
 test "a warning quotes its line, which is counted past a byte order mark and Windows line ends" {
   expect find_warnings("\u{FEFF}aa○.\r\n####\r\n.bb.\r\n\r\n####\r\n") == [
-    Warning { line_number: 1, reason: "“aa○.” is read as a name, but could be a row with a typo." },
-    Warning { line_number: 2, reason: "“####” is skipped as a comment, but could be a row." },
+    Remark { line_number: 1, reason: "“aa○.” is read as a name, but could be a row with a typo." },
+    Remark { line_number: 2, reason: "“####” is skipped as a comment, but could be a row." },
   ]
 }
 

@@ -12,7 +12,7 @@ import ./layout
 import ./player
 import ./role_badge { RoleBadge }
 import ./selection
-import ./wording { choice_text, difficulty_text, mistake_text, verdict }
+import ./wording { choice_text, difficulty_text, remark_text, verdict }
 
 pub view Gallery() {
   <section class="gallery" aria-label="Levels">
@@ -41,7 +41,7 @@ view DamageNotice() {
   <div class="damage alert danger" role="alert">
     <p><strong>"Your levels couldn't be read."</strong></p>
     if catalog.mistake is some(mistake) {
-      <p>{mistake_text(mistake)}</p>
+      <p>{remark_text(mistake)}</p>
       <p>"Nothing was erased. Mend the text under “Your levels”."</p>
     } else {
       <p>"What this browser saved is too damaged to open. Add them again under “Your levels”."</p>

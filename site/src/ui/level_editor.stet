@@ -4,16 +4,16 @@ import uploads
 import extra/code_view
 import widgets/dialog
 import ../level { Draft }
-import ../notation { Mistake, Warning, find_warnings, read_drafts }
+import ../notation { Remark, find_warnings, read_drafts }
 import ../picture { Picture }
 import ./catalog { Sources }
 import ./drawing { Drawing }
-import ./wording { mistake_text }
+import ./wording { remark_text }
 
 const example = "Crane\naa..\n.b.b"
 const most_previews = 6
 
-type Reading = understood(List<Draft>, List<Warning>) | mistaken(Mistake)
+type Reading = understood(drafts: List<Draft>, warnings: List<Remark>) | mistaken(Remark)
 
 fn reading_of(text: Str) -> Reading {
   drafts = read_drafts(text) catch mistake { return :mistaken(mistake) }
@@ -139,7 +139,7 @@ pub view LevelEditor(on.close) {
 view Findings(reading: Reading) {
   <div class="findings" role="status">
     match reading {
-      :mistaken(mistake) => <span class="danger">{mistake_text(mistake)}</span>
+      :mistaken(mistake) => <span class="danger">{remark_text(mistake)}</span>
       :understood(drafts, _) => {
         <span>{drafts.size.with_noun("level", "levels")}</span>
         for i, draft in drafts[max(0, drafts.size - most_previews)..] key i {
@@ -155,7 +155,7 @@ view Findings(reading: Reading) {
       </p>
       <ul>
         for warning in warnings key warning.line_number {
-          <li>"Line {warning.line_number}: {warning.reason}"</li>
+          <li>{remark_text(warning)}</li>
         }
       </ul>
     </div>

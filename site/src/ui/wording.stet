@@ -2,7 +2,7 @@
 import ../facets { Choice, many_openings }
 import ../fold { Fold }
 import ../library { Entry }
-import ../notation { Mistake }
+import ../notation { Remark }
 import ../roles { Role }
 import ../tricks { Match, Trick }
 
@@ -12,7 +12,7 @@ pub fn difficulty_text(hundredths: Int) -> Text {
   "{hundredths / 100}.{(hundredths % 100).zero_pad(2)}"
 }
 
-pub fn mistake_text(mistake: Mistake) -> Text { "Line {mistake.line_number}: {mistake.reason}" }
+pub fn remark_text(remark: Remark) -> Text { "Line {remark.line_number}: {remark.reason}" }
 
 pub fn verdict(entry: Entry) -> Text {
   profile = entry.profile else return choice_text(:unsolved, entry.limit)
