@@ -32,8 +32,8 @@ pub data Level { width: Side, height: Side, pairs: List<Pair> }
     pair.first.is_within(width, height) and pair.second.is_within(width, height)
   }
 
-// A level as the studio delivered it, under its name. Two drafts are the same level if they're `==`,
-// which takes both the name and the sheet.
+// A level as the studio delivered it, under its name. Two drafts are the same level if they're
+// `==`, which takes both the name and the sheet.
 pub data Draft { name: Text, level: Level }
 
 pub fn Spot.is_within(self, width: Side, height: Side) -> Bool { @x < width and @y < height }
@@ -72,6 +72,4 @@ pub fn Level.orientations(self) -> List<Level> {
   found
 }
 
-fn Pair.moved(self, move: fn(Spot) -> Spot) -> Pair {
-  Pair(@ink, move(@first), move(@second))
-}
+fn Pair.moved(self, move: fn(Spot) -> Spot) -> Pair { Pair(@ink, move(@first), move(@second)) }

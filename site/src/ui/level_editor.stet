@@ -1,17 +1,18 @@
 // The dialog where a designer types, pastes or opens her own levels.
 import router
-import uploads
 import extra/code_view
 import widgets/dialog
 import ../level { Draft }
 import ../notation { Remark, find_warnings, read_drafts }
 import ../picture { Picture }
+import ./adding_files { FileStrip, file_queue }
 import ./catalog { Sources }
 import ./drawing { Drawing }
 import ./wording { remark_text }
 
 const example = "Crane\naa..\n.b.b"
 const most_previews = 6
+const discard_question = "Discard your changes?"
 
 type Reading = understood(drafts: List<Draft>, warnings: List<Remark>) | mistaken(Remark)
 
@@ -25,7 +26,30 @@ fn joined(texts: [Text]) -> Text {
   texts.map(text => text.trim_end()).filter(text => not text.is_empty()).join("\n\n").trim()
 }
 
-fn may_replace() -> Bool {
+// While a file is pending, the text isn't yet all that she asked for. So that no file is lost, she
+// can't save it, and she can't leave without being asked.
+table Progress   | can_save: Bool | asks_before_leaving: Bool {
+  unchanged      | true           | false
+  changed        | true           | true
+  awaiting_files | false          | true
+}
+
+// Guards against a reload or Back while `is_on`. The editor's own ways out ask `may_leave`.
+helper leaving_guard(is_on: Bool) {
+  task guard_page {
+    run while is_on
+
+    await router.ask_before_leaving(discard_question)
+  }
+
+  pub fn may_leave() -> Bool {
+    not is_on or await dialog.confirm(discard_question, accept: "Discard", decline: "Keep editing")
+  }
+}
+
+// Asks first if another tab has saved since the editor opened.
+fn may_save_over(opened: Sources) -> Bool {
+  if catalog.sources == opened { return true }
   await dialog.confirm(
     "Replace the levels that another tab has saved?",
     detail: "To keep both, copy what you've added, cancel, and open “Your levels” again.",
@@ -36,52 +60,25 @@ fn may_replace() -> Bool {
 }
 
 pub view LevelEditor(on.close) {
-  // What was saved when the editor opened. Another tab may save something else meanwhile.
   var opened: Sources = catalog.sources
   var edited: Sources = catalog.sources
-  var unreadable_files = List<Text>()
   live reading = reading_of(@edited.own_text)
-  live has_changes = @edited != @opened or add_files.running
-
-  task guard_changes {
-    run while @has_changes
-
-    await router.ask_before_leaving("Discard your changes?")
+  live files = file_queue(on.read: @edited.own_text = joined([@edited.own_text] + value))
+  live progress: Progress = if @files.is_pending {
+    :awaiting_files
+  } else if @edited != @opened {
+    :changed
+  } else {
+    :unchanged
   }
 
-  fn open_files(files: List<File>) {
-    // While earlier files are being added, she may not have seen which of them were left out.
-    if not add_files.running { @unreadable_files = [] }
-    add_files(files)
-  }
-
-  action add_files(files: List<File>) {
-    queue if running
-
-    var texts = List<Text>(), left_out = List<Text>()
-    for file in files {
-      if await Files.read_text(file) is some(text) {
-        texts.push(text)
-      } else {
-        left_out.push(Files.name(file))
-      }
-    }
-
-    // Each change to the text has all of it read and drawn again, so the files go in together.
-    if not texts.is_empty() { @edited.own_text = joined([@edited.own_text] + texts) }
-    @unreadable_files.append(left_out)
-  }
+  live guard = leaving_guard(@progress.asks_before_leaving)
 
   action leave() {
     skip if running
 
-    if not @has_changes
-        or await dialog.confirm(
-          "Discard your changes?",
-          accept: "Discard",
-          decline: "Keep editing",
-        ) {
-      add_files.stop()
+    if await @guard.may_leave() {
+      @files.discard()
       await on.close()
     }
   }
@@ -89,7 +86,7 @@ pub view LevelEditor(on.close) {
   action save() {
     skip if running
 
-    if catalog.sources == @opened or await may_replace() {
+    if await may_save_over(@opened) {
       catalog.set_sources(@edited)
       await on.close()
     }
@@ -97,29 +94,10 @@ pub view LevelEditor(on.close) {
 
   <dialog.AlertDialog class="editor" aria-label="Edit your levels" on.close={leave()}>
     <h2>"Your levels"</h2>
-    <div class="format">
-      <p>
-        "Write a name, and then up to 6 rows of up to 6 squares. A dot is blank paper, and the "
-        "letters a to d are marks, which come in twos. Leave a blank line between levels."
-      </p>
-      <pre>{example}</pre>
-    </div>
+    <Format/>
     <code_view.CodeField aria-label="Levels as text" value={edit @edited.own_text} autofocus/>
     <Findings reading={@reading}/>
-    <uploads.DropZone on.files={open_files(value)}>
-      <uploads.FileButton accept=".txt,text/plain" on.files={open_files(value)}>
-        "Add from a file"
-      </uploads.FileButton>
-      if not add_files.running { <span class="muted">" or drop one here"</span> }
-      <strong role="status">
-        if add_files.running { " Adding files…" }
-      </strong>
-    </uploads.DropZone>
-    if not @unreadable_files.is_empty() {
-      <p class="danger" role="alert">
-        "Only text that's saved as UTF-8 can be added. Left out: {@unreadable_files.join(", ")}"
-      </p>
-    }
+    <FileStrip files={@files}/>
     <label>
       <input type="checkbox" checked={edit @edited.includes_sample}/>"Include the sample batch"
     </label>
@@ -127,13 +105,23 @@ pub view LevelEditor(on.close) {
       <button on.click={leave()}>"Cancel"</button>
       <button
         class="primary"
-        disabled={@reading is :mistaken(_) or add_files.running}
+        disabled={@reading is :mistaken(_) or not @progress.can_save}
         on.click={save()}
       >
         "Save and solve"
       </button>
     </footer>
   </dialog.AlertDialog>
+}
+
+view Format() {
+  <div class="format">
+    <p>
+      "Write a name, and then up to 6 rows of up to 6 squares. A dot is blank paper, and the "
+      "letters a to d are marks, which come in twos. Leave a blank line between levels."
+    </p>
+    <pre>{example}</pre>
+  </div>
 }
 
 view Findings(reading: Reading) {

@@ -1,0 +1,2 @@
+/* A file's name may be long and have no spaces. */
+.danger { overflow-wrap: anywhere; }
