@@ -186,3 +186,18 @@ test "the details dock from 820 wide and the filters from 1120, and docking clos
   tab.resize(1120, 900)
   expect not tab.is_visible("Filter")
 }
+
+test "where the bar may take two rows, it needs room for both to stay above the tiles" {
+  set_time_limit(5m)
+  tab = open_studio()
+  for (width, stays) in [
+    (819, true), (820, false), (959, false), (960, true),
+    (1119, true), (1120, false), (1199, false), (1200, true),
+  ] {
+    // A gallery that's 320 high has room for a tile under one row, and not under two.
+    tab.resize(width, 900)
+    tab.resize(width, 900 + 320 - tab.bounding_box(css(".gallery")).height.to_int_clamped(0, 900))
+    tab.scroll_by(css(".gallery"), 0, 1000)
+    expect (tab.bounding_box(css(".toolbar")).y == tab.bounding_box(css(".gallery")).y) == stays
+  }
+}
