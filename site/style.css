@@ -18,6 +18,10 @@
   --blush: color-mix(in srgb, var(--primary) 13%, transparent);
   --indigo: #223454;
   --paper: #fffcf4;
+
+  /* If you change a side panel's width, change its row of `Panel` in src/ui/layout.stet too. */
+  --filters-width: 18.5rem;
+  --details-width: 25rem;
 }
 
 * { scrollbar-width: thin; scrollbar-color: var(--border) transparent; }
@@ -34,7 +38,8 @@
 
 .tag.avoidable { background: none; box-shadow: inset 0 0 0 1px var(--border); color: var(--muted-foreground); font-weight: 400; }
 
-/* In a narrow window the tray's buttons are at the bottom, and a toast has to leave them clear. */
+/* At the width where src/ui/tray.css moves the tray's buttons to the bottom, a toast has to leave
+   them clear. */
 @media (max-width: 1000px) {
   .toasts { --toasts-inset: auto 1rem 6.5rem auto; }
 }

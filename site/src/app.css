@@ -14,18 +14,16 @@ h1 { margin: 0; font-size: 1.3rem; line-height: 1.2; }
 .summary { margin: 0; color: var(--muted-foreground); font-size: 0.8rem; }
 .limit { display: flex; align-items: center; gap: 0.5rem; font-size: 0.85rem; }
 
-/* The gallery always has room for a tile. If the header and the tray then don't fit, the page
-   scrolls, and one of them is always in view to scroll it by. */
+/* The gallery always has room for a tile, whose height gallery.css gives as --tile-room. If the
+   header and the tray then don't fit, the page scrolls. The tiles scroll by themselves, so a strip
+   of the header or the tray, as tall as a finger needs, is always in view to scroll it by. */
 .workspace {
-  --tile-room: 15.5rem;
+  --scrolling-strip: 2.5rem;
   display: grid;
   grid-template:
-    "filters gallery details" minmax(min(var(--tile-room), 100dvh - 2.5rem), 1fr)
+    "filters gallery details" minmax(min(var(--tile-room), 100dvh - var(--scrolling-strip)), 1fr)
     "tray    tray    details" max-content / auto minmax(0, 1fr) auto;
 }
-
-/* A fifth trick can begin a third row of tags. */
-.workspace:has(:global(.tile .tag:nth-child(5))) { --tile-room: 16.75rem; }
 
 @media (max-width: 640px) {
   .masthead { gap: 0.35rem 0; padding: 0.5rem 0.5rem 0.4rem 1rem; }

@@ -1,16 +1,51 @@
+/* --tile-room is the height of the tallest tile, which a short window has to leave room for. Its
+   parts are measured from the rules below and rounded up, so change them when you change a tile.
+   layout.tests fails if a tile outgrows its room. */
+:global(.workspace) {
+  --picture-room: 8.5rem; /* The height of .mat. */
+  --caption-room: 4.5rem; /* The lines for the name, the facts and the role, with their margins. */
+  --tag-row-room: 1.25rem; /* One .tag, and the gap between two rows of .tags. */
+  --tag-rows: 2;
+  --tile-room: calc(var(--picture-room) + var(--caption-room) + var(--tag-rows) * var(--tag-row-room));
+}
+
+/* The narrowest tile fits two tags to a row, so a fifth can begin a third. */
+:global(.workspace):has(.tile .tag:nth-child(5)) { --tag-rows: 3; }
+
+/* When j or k scrolls to a tile, it stops clear of the bar above, even one of two rows, and a little
+   short of the bottom. Those margins only get the height that a whole tile leaves over, and the one
+   above is served first. */
 .gallery {
+  --bottom-padding: 1.5rem;
+  --clear-above: 7rem;
+  --clear-below: 1rem;
+  --left-over: calc(100% - var(--tile-room));
   grid-area: gallery;
   contain: size;
   overflow: auto;
-  padding: 0 1.25rem 1.5rem;
-  scroll-padding: min(7rem, 100% - var(--tile-room)) 0 min(1rem, 100% - var(--tile-room) - 7rem);
+  padding: 0 1.25rem var(--bottom-padding);
+  scroll-padding-top: min(var(--clear-above), var(--left-over));
+  scroll-padding-bottom: min(var(--clear-below), var(--left-over) - var(--clear-above));
 }
 
-/* The bar stays in view only if a tile fits under it, and a crowd of filters scrolls inside it. Any
-   shortfall is magnified to work as a switch, since a container query slows down a large library. */
+/* The bar stays in view only if a tile fits under it, and a crowd of filters scrolls inside it. */
 .toolbar {
-  --bar-height: 3.4rem;
-  --spare: calc(100% + 1.5rem - var(--tile-room));
+  --bar-rows: 1;
+  --row-height: 2rem; /* The height that the look gives a field or a button. */
+  --row-gap: 0.5rem;
+  --padding-above: 0.75rem;
+  --padding-below: 0.6rem;
+  --rounding: 0.05rem;
+  --bar-height: calc(
+    var(--padding-above) + var(--padding-below) + var(--rounding)
+      + var(--bar-rows) * var(--row-height) + (var(--bar-rows) - 1) * var(--row-gap)
+  );
+
+  /* What a tile leaves for the bar. Here 100% is the gallery's height without its padding. */
+  --spare: calc(var(--left-over) + var(--bottom-padding));
+
+  /* This is zero if the bar fits. Otherwise it's so large that the bar scrolls away with the tiles,
+     and has no limit on its height. A container query could tell too, but slows a large library. */
   --shortfall: calc(1000 * max(0px, var(--bar-height) - var(--spare)));
   position: sticky;
   top: calc(-1 * var(--shortfall));
@@ -18,13 +53,16 @@
   display: flex;
   flex-wrap: wrap;
   align-items: center;
-  gap: 0.5rem;
+  gap: var(--row-gap) 0.5rem;
   max-height: calc(var(--spare) + var(--shortfall));
   overflow-y: auto;
   margin: 0 -0.5rem;
-  padding: 0.75rem 0.5rem 0.6rem;
+  padding: var(--padding-above) 0.5rem var(--padding-below);
   background: var(--background);
 }
+
+/* `Panel` in layout.stet has the widths at which the gallery is cramped. */
+.toolbar.cramped { --bar-rows: 2; }
 
 .tally { flex: 1; margin: 0; font-size: 1.15rem; white-space: nowrap; }
 .toolbar input, .toolbar select { width: 9.5rem; }
@@ -46,6 +84,7 @@
   list-style: none;
 }
 
+/* Whatever changes a tile's height changes --tile-room, at the top of this file. */
 .tile { position: relative; margin: 0; min-width: 0; }
 
 .mat {
@@ -96,11 +135,6 @@
 }
 
 .gather:hover, .gather[aria-pressed="true"] { background: var(--primary); color: var(--primary-foreground); }
-
-/* Just after a side panel docks, the gallery is so narrow that the bar takes two rows. */
-@media (820px <= width < 960px), (1120px <= width < 1200px) {
-  .toolbar { --bar-height: 5.9rem; }
-}
 
 @media (max-width: 640px) {
   .gallery { padding-inline: 1rem; }

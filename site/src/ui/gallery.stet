@@ -50,7 +50,7 @@ view DamageNotice() {
 }
 
 view Toolbar() {
-  <div class="toolbar">
+  <div class="toolbar" class.cramped={layout.is_gallery_cramped}>
     <h2 class="tally" aria-live="polite">{browsing.shown.size.with_noun("level", "levels")}</h2>
     if not layout.fits(:filters) {
       <button class="primary" on.click={layout.bring_up(:filters)}>

@@ -2,13 +2,20 @@
 import icons { Icon }
 import widgets/dialog
 
-pub table Panel | label: Str       | least_window_width: Int {
-  filters       | "Facets"         | 1120
-  details       | "Selected level" | 820
+// These are widths of the window, in pixels. A panel docks once that leaves the gallery about 420,
+// for two columns of tiles. The details are 400 wide and the filters 296, as style.css sets them.
+// Until the window is roomy, the gallery's bar may then need a second row. One row is sure to do
+// from 560 with the Filter button, and from about 500 without it.
+pub table Panel | label: Str       | least_window_width: Int | roomy_window_width: Int {
+  filters       | "Facets"         | 1120                    | 1200
+  details       | "Selected level" | 820                     | 960
 }
 
 var window_width = Window.size().0
 var open_drawer: Panel? = none
+
+pub live is_gallery_cramped =
+  Panel.all.any(panel => fits(panel) and @window_width < panel.roomy_window_width)
 
 task follow_window {
   loop {

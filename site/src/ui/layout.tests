@@ -82,7 +82,7 @@ test "in any window from 320 by 320, with up to eight gathered, everything is wi
   }
 
   for round in 0..16 {
-    // These are the two sides of each width at which the layout changes.
+    // These are the two sides of each width at which the header, the tray or a panel changes.
     width = [320, 640, 641, 819, 820, 1000, 1001, 1119, 1120, 1440][round % 10]
     height = if round % 3 == 0 { 320 } else { 320 + rng.below(420) }
     count = if round % 2 == 0 { 8 } else { rng.below(8) }

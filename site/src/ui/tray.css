@@ -1,7 +1,7 @@
 .tray {
   display: grid;
   grid-area: tray;
-  grid-template-columns: 18.5rem minmax(0, 1fr);
+  grid-template-columns: var(--filters-width) minmax(0, 1fr);
   align-items: center;
   min-height: 116px;
   border-top: 1px solid var(--border);
@@ -53,6 +53,7 @@ h2 { margin: 0; font-size: 1rem; }
 .remove { position: absolute; top: 0; right: 0; display: grid; place-items: center; width: 20px; height: 22px; font-size: 0.75rem; cursor: pointer; }
 .remove:hover { color: var(--primary-text); }
 
+/* style.css moves the toasts at this width too. */
 @media (max-width: 1000px) {
   .tray { grid-template-columns: minmax(0, 1fr); min-height: 0; }
 
