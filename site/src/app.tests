@@ -1,7 +1,7 @@
 import random
 import test_tabs { BrowserTab, becomes_true, css, open_blank_tab, open_tab, wait }
 import ./helpers { long_course }
-import ./ui/fixture { open_studio }
+import ./ui/fixture { gathered, listed, open_studio }
 
 with test_tabs
 
@@ -27,9 +27,9 @@ test "the page opens on her saved work, with the usual limit if the saved one is
   tab.store(:local, "sequence", `"Half\nabba\n"`)
   tab.visit("/")
   wait(1s)
-  expect tab.texts(css(".tile .name")) == ["Half", "Ends"]
+  expect listed(tab) == ["Half", "Ends"]
   expect tab.texts(css(".limit [aria-pressed=true]")) == ["{limit}"]
-  expect tab.is_checked("Knows Tuck") and tab.texts(css(".stair .label")) == ["Half"]
+  expect tab.is_checked("Knows Tuck") and gathered(tab) == ["Half"]
   expect tab.texts(css("[role=alert], .danger, .toast")).all(text => text.is_empty())
 }
 
@@ -38,7 +38,7 @@ test "the keys walk through the levels and gather them, but not from the search 
   for key in ["k", "j", "j", "k", "a"] { tab.press(key) }
   expect tab.texts(css(".selected .name")) == ["Ends"]
   tab.press_in("Find by name", "a")
-  expect tab.texts(css(".stair .label")) == ["Ends"]
+  expect gathered(tab) == ["Ends"]
 }
 
 test "the keys work in the level's drawer" {
@@ -46,14 +46,14 @@ test "the keys work in the level's drawer" {
   tab.resize(800, 900)
   for key in ["j", "j", "k", "a"] { tab.press(key) }
   expect tab.texts(css(".drawer h2")) == ["Ends"]
-  expect tab.texts(css(".stair .label")) == ["Ends"]
+  expect gathered(tab) == ["Ends"]
   tab.press("j")
   expect tab.texts(css(".drawer h2")) == ["Sleeve"]
 }
 
 // The level that's shown, and then the sequence.
 fn key_effects(tab: BrowserTab) -> List<Text> {
-  tab.texts(css("#level-heading h2")) + tab.texts(css(".stair .label"))
+  tab.texts(css("#level-heading h2")) + gathered(tab)
 }
 
 // A click leaves the focus on a control, which the click or the next key may disable or remove.
@@ -115,7 +115,7 @@ test "on a phone, the facets and the level open in drawers, and nothing overflow
   tab.click("Filter")
   tab.click("Cover-up required")
   tab.click("Back to the levels")
-  expect tab.texts(css(".tile .name")) == ["Blanket"]
+  expect listed(tab) == ["Blanket"]
   expect not tab.overflows_horizontally(css("html"))
   tab.click(css(".tile .name"))
   expect tab.is_visible("3 folds · difficulty 3.87")

@@ -1,6 +1,6 @@
 import random
 import test_tabs { BrowserTab, css, wait }
-import ./fixture { open_studio, store_levels }
+import ./fixture { listed, open_studio, store_levels }
 
 fn facts(tab: BrowserTab) -> List<Text> { tab.texts(css(".tile .facts")) }
 
@@ -60,7 +60,7 @@ test "the library says why her saved levels couldn't be read, until they're mend
   tab.type("Levels as text", "Boat\naabb\n\nKite\nabba")
   tab.click("Save and solve")
   wait(1s)
-  expect notice(tab) == [] and tab.texts(css(".tile .name")) == ["Boat", "Kite"]
+  expect notice(tab) == [] and listed(tab) == ["Boat", "Kite"]
 }
 
 // The damage may be to a level, or to the JSON that's round the levels.

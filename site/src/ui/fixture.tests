@@ -1,8 +1,9 @@
-// A library that's small enough to solve by hand, for the page tests.
+// What the page tests share: a small library, and ways to open the page and read it back.
 import json
 import test_tabs { BrowserTab, css, open_blank_tab, wait }
 import ./catalog { Sources }
 
+// These are small enough to solve by hand.
 // - Half takes 1 fold, which is left 2 or right 2, and matches both pairs.
 // - Ends takes 2, in either order and from either side, so 4 of its 6 openings are good.
 // - Ends again is Ends turned right.
@@ -55,6 +56,36 @@ pub fn save_levels(tab: BrowserTab, text: Str) {
   tab.click("Your levels")
   tab.type("Levels as text", text)
   tab.click("Save and solve")
+}
+
+// The names on the tiles.
+pub fn listed(tab: BrowserTab) -> List<Text> { tab.texts(css(".tile .name")) }
+
+// The names in the tray.
+pub fn gathered(tab: BrowserTab) -> List<Text> { tab.texts(css(".stair .label")) }
+
+// The name in the details, which is empty if no level is open.
+pub fn inspected(tab: BrowserTab) -> Text { tab.texts(css("#level-heading h2")).join("") }
+
+// Each tile's name, and then its role if it has one.
+pub fn tiles_with_roles(tab: BrowserTab) -> List<Text> {
+  parts_of_each(tab, ".tile", ".name, .role", separator: ": ")
+}
+
+// Each stair's name, and then its role if it has one.
+pub fn stairs_with_roles(tab: BrowserTab) -> List<Text> {
+  parts_of_each(tab, ".run li", ".label, .role", separator: ": ")
+}
+
+// Each stair's name and difficulty, and then "Not in the library" if it has that mark.
+pub fn stairs_with_marks(tab: BrowserTab) -> List<Text> {
+  parts_of_each(tab, ".run li", ".label, .grade, .missing")
+}
+
+fn parts_of_each(tab: BrowserTab, item: Str, parts: Str, separator: Str = " ") -> List<Text> {
+  List.filled_by(tab.count(css(item)), i => {
+    tab.texts(css("{item}:nth-child({i + 1}) :is({parts})")).join(separator)
+  })
 }
 
 // The marks of the drawing inside an element, each as its classes and its place.

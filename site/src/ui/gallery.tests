@@ -1,13 +1,11 @@
 import test_tabs { BrowserTab, css, wait }
-import ./fixture { marks, open_studio, style_of }
+import ./fixture { listed, marks, open_studio, style_of }
 
 with test_tabs
 
-fn names(tab: BrowserTab) -> List<Text> { tab.texts(css(".tile .name")) }
-
 test "each tile has its level's figures, and only the tricks that it requires" {
   tab = open_studio()
-  expect names(tab) == ["Half", "Ends", "Sleeve", "Checkers", "Blanket"]
+  expect listed(tab) == ["Half", "Ends", "Sleeve", "Checkers", "Blanket"]
   expect tab.texts(css(".tile .facts")) == [
     "1 fold · 2 openings",
     "2 folds · 4 openings",
@@ -24,14 +22,14 @@ test "choices in one facet add up, and those in different facets narrow" {
   tab = open_studio()
   tab.click("1 fold")
   tab.click("3 folds")
-  expect names(tab) == ["Half", "Sleeve", "Blanket"]
+  expect listed(tab) == ["Half", "Sleeve", "Blanket"]
   tab.click("Cover-up required")
-  expect names(tab) == ["Blanket"] and tab.texts(css(".tally")) == ["1 level"]
+  expect listed(tab) == ["Blanket"] and tab.texts(css(".tally")) == ["1 level"]
   tab.click("Remove Cover-up required")
   tab.click("1 good opening")
-  expect names(tab) == ["Sleeve", "Blanket"]
+  expect listed(tab) == ["Sleeve", "Blanket"]
   tab.click("Clear all")
-  expect names(tab).size == 5
+  expect listed(tab).size == 5
 }
 
 test "a facet's counts follow the other facets, and not its own" {
@@ -50,7 +48,7 @@ test "the grid of tricks is headed by what it counts" {
 test "an unsolved level is under no trick, not even as unused" {
   tab = open_studio()
   tab.click("Double unused")
-  expect names(tab) == ["Ends", "Sleeve", "Blanket"]
+  expect listed(tab) == ["Ends", "Sleeve", "Blanket"]
 }
 
 test "lowering the limit relabels the levels that are past it" {
@@ -61,7 +59,7 @@ test "lowering the limit relabels the levels that are past it" {
   expect tab.is_visible("No level fits all of that. Try taking a filter away.")
   tab.click("Remove 3 folds")
   tab.click("Unsolved within 2 folds")
-  expect names(tab) == ["Sleeve", "Checkers", "Blanket"]
+  expect listed(tab) == ["Sleeve", "Checkers", "Blanket"]
   expect tab.count(css(".facts", text: "Unsolved within 2 folds")) == 3
   expect tab.count(css(".tile .tag")) == 0
   expect tab.is_visible("Remove Unsolved within 2 folds")
@@ -70,15 +68,15 @@ test "lowering the limit relabels the levels that are past it" {
 test "unsolved levels sort last both ways" {
   tab = open_studio()
   tab.type("Order", "Easiest first")
-  expect names(tab) == ["Half", "Ends", "Sleeve", "Blanket", "Checkers"]
+  expect listed(tab) == ["Half", "Ends", "Sleeve", "Blanket", "Checkers"]
   tab.type("Order", "Hardest first")
-  expect names(tab) == ["Blanket", "Sleeve", "Ends", "Half", "Checkers"]
+  expect listed(tab) == ["Blanket", "Sleeve", "Ends", "Half", "Checkers"]
 }
 
 test "searching for a duplicate finds its original" {
   tab = open_studio()
   tab.type("Find by name", " AGAIN ")
-  expect names(tab) == ["Ends"]
+  expect listed(tab) == ["Ends"]
 }
 
 test "an empty library says what to do" {
@@ -120,7 +118,7 @@ test "a level that takes five folds is solved only at the highest limit" {
   tab.click("Limit of 5 folds")
   wait(1s)
   tab.click("5 folds")
-  expect names(tab) == ["Ume"]
+  expect listed(tab) == ["Ume"]
 }
 
 test "a long name stays in its own tile, and so does the difficulty beside it" {

@@ -5,26 +5,19 @@ import ../helpers { sheet }
 import ../level { Draft }
 import ../notation { write_draft }
 import ../sample { sample_batch }
-import ./fixture { open_studio, save_levels, store_levels }
+import ./fixture { inspected, open_studio, save_levels, stairs_with_marks, store_levels }
 
 with test_tabs
-
-// Each stair's name and difficulty, and then its mark if it has one.
-fn stairs(tab: BrowserTab) -> List<Text> {
-  List.filled_by(tab.count(css(".stair")), i => {
-    tab.texts(css(".run li:nth-child({i + 1}) :is(.label, .grade, .missing)")).join(" ")
-  })
-}
 
 test "a gathered level that she has redrawn is marked in the tray, its details and the download" {
   tab = open_studio("Boat\naabb\n\nKite\nabba")
   for name in ["Boat", "Kite"] { tab.click("Gather {name}") }
   save_levels(tab, "Boat\n.ca\nac.\n.bb\n\nKite\nabba")
   wait(1s)
-  expect stairs(tab) == ["Kite 1.66", "Boat 2.33 Not in the library"]
+  expect stairs_with_marks(tab) == ["Kite 1.66", "Boat 2.33 Not in the library"]
   tab.reload()
   wait(1s)
-  expect stairs(tab) == ["Kite 1.66", "Boat 2.33 Not in the library"]
+  expect stairs_with_marks(tab) == ["Kite 1.66", "Boat 2.33 Not in the library"]
 
   // The new Boat is selected at first, and the mark isn't about that one.
   expect tab.texts(css(".details .missing")) == []
@@ -51,7 +44,7 @@ test "a gathered level that she has redrawn is marked in the tray, its details a
     """
 
   tab.click("Gather Boat")
-  expect stairs(tab) == ["Kite 1.66", "Boat 2.33 Not in the library", "Boat 3.87"]
+  expect stairs_with_marks(tab) == ["Kite 1.66", "Boat 2.33 Not in the library", "Boat 3.87"]
 }
 
 test "the mark goes by the sheet in any orientation, and not by a name or a search" {
@@ -60,13 +53,13 @@ test "the mark goes by the sheet in any orientation, and not by a name or a sear
   save_levels(tab, "Ship\na\na\nb\nb")
   tab.type("Find by name", "zzz")
   wait(1s)
-  expect tab.count(css(".tile")) == 0 and stairs(tab) == ["Boat 2.33"]
+  expect tab.count(css(".tile")) == 0 and stairs_with_marks(tab) == ["Boat 2.33"]
   save_levels(tab, "Ship\nabba")
   wait(1s)
-  expect stairs(tab) == ["Boat 2.33 Not in the library"]
+  expect stairs_with_marks(tab) == ["Boat 2.33 Not in the library"]
   save_levels(tab, "Ship\nabba\n\nRaft\nbbaa")
   wait(1s)
-  expect stairs(tab) == ["Boat 2.33"]
+  expect stairs_with_marks(tab) == ["Boat 2.33"]
 }
 
 // Whether each gathered level is marked, in the tray and in a download.
@@ -74,7 +67,7 @@ fn marked(tab: BrowserTab) -> (List<Bool>, List<Bool>) {
   tab.click("Download")
   file = tab.downloads().last() else panic("nothing was downloaded")
   (
-    stairs(tab).map(stair => stair.ends_with("Not in the library")),
+    stairs_with_marks(tab).map(stair => stair.ends_with("Not in the library")),
     file.text().split_text("\n\n").list().map(part => part.contains("\n# Not in the library\n")),
   )
 }
@@ -128,7 +121,7 @@ test "a level of the sample is marked once the sample is left out, and not while
 test "an old tile that's still shown during a solve isn't marked, unless she gathers it" {
   tab = open_studio("Boat\naabb")
   store_levels(tab, "Kite\nabba")
-  expect tab.texts(css("#level-heading h2")) == ["Boat"] and tab.count(css(".missing")) == 0
+  expect inspected(tab) == "Boat" and tab.count(css(".missing")) == 0
   tab.click("Gather Boat")
   expect tab.texts(css(".missing")) == ["Not in the library", "Not in the library"]
 }

@@ -1,14 +1,11 @@
 import json
 import test_tabs { BrowserTab, css, open_tab, wait }
 import ../helpers { swap_levels }
-import ./fixture { open_studio, save_levels }
+import ./fixture { gathered, inspected, open_studio, save_levels }
 
 with test_tabs
 
 const swap_button = "Swap for another"
-
-fn gathered(tab: BrowserTab) -> Text { tab.texts(css(".stair .label")).join(", ") }
-fn inspected(tab: BrowserTab) -> Text { tab.texts(css("#level-heading h2")).join("") }
 
 fn is_refused(tab: BrowserTab) -> Bool { tab.is_visible("There's nothing shown to swap it for.") }
 
@@ -20,7 +17,7 @@ fn open_with(names: [Str], text: Str = swap_levels) -> BrowserTab {
   tab
 }
 
-fn swapped(tab: BrowserTab) -> Text {
+fn swapped(tab: BrowserTab) -> List<Text> {
   tab.click(swap_button)
   gathered(tab)
 }
@@ -29,7 +26,7 @@ test "the tray and the details go round the stand-ins, however the library is so
   tab = open_with(["Half"])
   tab.type("Order", each("As delivered", "Hardest first"))
   for name in ["Trio", "Wide", "Square", "Half"] {
-    expect swapped(tab) == name and inspected(tab) == name
+    expect swapped(tab) == [name] and inspected(tab) == name
   }
 
   expect not is_refused(tab)
@@ -37,7 +34,7 @@ test "the tray and the details go round the stand-ins, however the library is so
 
 test "a stand-in keeps the place's role, is downloaded with its own solution, and is saved" {
   tab = open_with(["Step", "Half"])
-  expect swapped(tab) == "Half, Stair"
+  expect swapped(tab) == ["Half", "Stair"]
   expect tab.texts(css(".stair .role")) == ["Teaches Double", "Teaches Cover-up"]
   tab.click("Download")
   expect tab.downloads()[0].text() == """
@@ -62,39 +59,40 @@ test "a stand-in keeps the place's role, is downloaded with its own solution, an
 
   tab.reload()
   wait(1s)
-  expect gathered(tab) == "Half, Stair"
+  expect gathered(tab) == ["Half", "Stair"]
   expect tab.texts(css(".stair .role")) == ["Teaches Double", "Teaches Cover-up"]
 }
 
 test "with no stand-in she's told so and nothing changes, until a tick changes the role" {
   tab = open_with(["Fork"])
-  expect swapped(tab) == "Fork" and inspected(tab) == "Fork"
+  expect swapped(tab) == ["Fork"] and inspected(tab) == "Fork"
   expect is_refused(tab) and tab.is_disabled("Undo")
   tab.click("Knows Overhang")
   expect tab.texts(css(".stair .role")) == ["Practice"]
-  expect swapped(tab) == "Ends"
+  expect swapped(tab) == ["Ends"]
 }
 
 test "a swap keeps its place though the difficulty dips, and one Undo takes it back" {
   tab = open_with(["Fan", "Fork"])
-  expect swapped(tab) == "Tall, Fork" and tab.has_text(css(".trend"), "The difficulty dips.")
+  expect swapped(tab) == ["Tall", "Fork"] and tab.has_text(css(".trend"), "The difficulty dips.")
   tab.click("Undo")
-  expect gathered(tab) == "Fan, Fork" and tab.is_disabled("Undo")
+  expect gathered(tab) == ["Fan", "Fork"] and tab.is_disabled("Undo")
 }
 
 test "each swap is a step among the others, and a refusal neither adds one nor loses any" {
   tab = open_with(["Ends"])
   for press in ["Plan a lesson", "Teach Double", "Show Square"] { tab.click(press) }
-  expect swapped(tab) == "Trio, Half, Fan" and swapped(tab) == "Wide, Half, Fan"
+  expect swapped(tab) == ["Trio", "Half", "Fan"] and swapped(tab) == ["Wide", "Half", "Fan"]
   tab.type("Find by name", "Wide")
-  expect swapped(tab) == "Wide, Half, Fan" and is_refused(tab)
+  expect swapped(tab) == ["Wide", "Half", "Fan"] and is_refused(tab)
   tab.click("Clear")
-  for earlier in ["Wide, Half, Fan", "Trio, Half, Fan", "Square, Half, Fan", "Ends"] {
+  for first in ["Wide", "Trio", "Square"] {
     tab.click("Undo")
-    expect gathered(tab) == earlier
+    expect gathered(tab) == [first, "Half", "Fan"]
   }
 
-  expect tab.is_disabled("Undo")
+  tab.click("Undo")
+  expect gathered(tab) == ["Ends"] and tab.is_disabled("Undo")
 }
 
 test "a stand-in is among the levels that a search shows" {
@@ -102,20 +100,20 @@ test "a stand-in is among the levels that a search shows" {
   tab.click("Gather Half")
   tab.type("Find by name", "Wide")
   tab.click("Show Half")
-  expect swapped(tab) == "Wide" and not is_refused(tab)
-  expect swapped(tab) == "Wide" and is_refused(tab)
+  expect swapped(tab) == ["Wide"] and not is_refused(tab)
+  expect swapped(tab) == ["Wide"] and is_refused(tab)
 }
 
 test "a level that a filter hides keeps its turn in the order of delivery" {
   tab = open_with(["Half"])
   tab.click("3 pairs")
-  expect swapped(tab) == "Trio" and swapped(tab) == "Trio" and is_refused(tab)
+  expect swapped(tab) == ["Trio"] and swapped(tab) == ["Trio"] and is_refused(tab)
   for press in ["Undo", "Clear all"] { tab.click(press) }
 
   // Trio is as difficult as Half, and Wide is harder.
   tab.type("Find by name", "i")
   tab.click("Show Half")
-  expect swapped(tab) == "Trio"
+  expect swapped(tab) == ["Trio"]
 }
 
 test "a level that she has deleted counts as delivered last, and Undo brings it back marked" {
@@ -123,9 +121,9 @@ test "a level that she has deleted counts as delivered last, and Undo brings it 
   save_levels(tab, swap_levels.replace("Half\nabba\n\n", ""))
   wait(1s)
   tab.click("Show Half")
-  expect swapped(tab) == "Wide" and tab.count(css(".missing")) == 0
+  expect swapped(tab) == ["Wide"] and tab.count(css(".missing")) == 0
   tab.click("Undo")
-  expect gathered(tab) == "Half" and tab.texts(css(".stair .missing")) == ["Not in the library"]
+  expect gathered(tab) == ["Half"] and tab.texts(css(".stair .missing")) == ["Not in the library"]
 }
 
 test "a level that's gathered in another orientation is swapped from its tile, and not for itself" {
@@ -133,7 +131,7 @@ test "a level that's gathered in another orientation is swapped from its tile, a
   save_levels(tab, "Turned\na\nb\nb\na\n\nWide\nabba..\n\nTrio\nabc\nabc")
   wait(1s)
   tab.click("Turned")
-  for name in ["Trio", "Wide", "Turned"] { expect swapped(tab) == name }
+  for name in ["Trio", "Wide", "Turned"] { expect swapped(tab) == [name] }
 }
 
 const eight: List<Str> = ["Half", "Ends", "Apart", "Fan", "Fork", "Tall", "Step", "Checkers"]
@@ -156,7 +154,7 @@ test "on a phone, with eight levels gathered, the drawer stays open on the stand
   tab = open_with(eight)
   tab.resize(390, 800)
   tab.click("Show Half")
-  expect swapped(tab) == "Trio, Ends, Apart, Fan, Fork, Tall, Step, Checkers"
+  expect swapped(tab) == ["Trio", "Ends", "Apart", "Fan", "Fork", "Tall", "Step", "Checkers"]
   expect tab.texts(css(".drawer h2")) == ["Trio"] and not tab.overflows_horizontally(css(".drawer"))
   for press in ["Back to the levels", "Show Ends", swap_button] { tab.click(press) }
   expect is_refused(tab) and tab.texts(css(".drawer h2")) == ["Ends"]
@@ -171,10 +169,10 @@ test "the button keeps the focus, and stays under the pointer however long a nam
   tab.click("Show Half")
   wait(1s)
   before = tab.bounding_box(swap_button)
-  expect swapped(tab) == long_name
+  expect swapped(tab) == [long_name]
   expect tab.bounding_box(swap_button) == before and tab.is_focused(swap_button)
   tab.press("enter")
-  expect gathered(tab) == "Wide"
+  expect gathered(tab) == ["Wide"]
 }
 
 test "a swap keeps what another tab has saved, even if this one hasn't heard of it" {
@@ -186,15 +184,15 @@ test "a swap keeps what another tab has saved, even if this one hasn't heard of 
     json.encode("Ends\naabb\n\nHalf\nabba\n\nTrio\nabc\nabc"),
     is_heard: is_heard,
   )
-  expect swapped(tab) == "Ends, Wide, Trio"
+  expect swapped(tab) == ["Ends", "Wide", "Trio"]
   tab.click("Undo")
-  expect gathered(tab) == "Ends, Half, Trio" and tab.is_disabled("Undo")
+  expect gathered(tab) == ["Ends", "Half", "Trio"] and tab.is_disabled("Undo")
 }
 
 test "a level that another tab has just taken out isn't swapped" {
   tab = open_with(["Half"])
   tab.store(:local, "sequence", json.encode("Ends\naabb"), is_heard: false)
-  expect swapped(tab) == "Ends" and not is_refused(tab) and tab.is_disabled("Undo")
+  expect swapped(tab) == ["Ends"] and not is_refused(tab) and tab.is_disabled("Undo")
 }
 
 test "a level of the sample's plan for Roll is swapped" {
@@ -202,9 +200,9 @@ test "a level of the sample's plan for Roll is swapped" {
   tab = open_tab("/")
   wait(1s)
   for press in ["Plan a lesson", "Teach Roll", "Show Matsu 26"] { tab.click(press) }
-  expect swapped(tab) == "Ume 7, Kumo 57, Yuki 36"
+  expect swapped(tab) == ["Ume 7", "Kumo 57", "Yuki 36"]
   tab.click("Show Ume 7")
-  expect swapped(tab) == "Ume 7, Kumo 57, Yuki 36" and is_refused(tab)
+  expect swapped(tab) == ["Ume 7", "Kumo 57", "Yuki 36"] and is_refused(tab)
 }
 
 // The sample is generated and the sequence is read from text, but their levels have to be equal.
@@ -217,5 +215,5 @@ test "the details stay on a stand-in from the sample when a search hides it" {
   tab.click(swap_button)
   tab.type("Find by name", "Matsu")
   expect inspected(tab) == "Yuki 36"
-  expect swapped(tab) == "Ume 7, Kumo 57, Matsu 26"
+  expect swapped(tab) == ["Ume 7", "Kumo 57", "Matsu 26"]
 }

@@ -3,7 +3,7 @@ import random
 import test_tabs { BrowserTab, css, open_tab, wait }
 import ../helpers { long_course }
 import ../tricks { Trick }
-import ./fixture { open_studio }
+import ./fixture { inspected, open_studio }
 
 with test_tabs
 
@@ -55,7 +55,7 @@ test "on a phone that's held either way, she can gather a second level, and see 
     tab.resize(width, height)
     expect can_show_whole(tab, tile("Kame 2"), height)
     tab.click(css(".tile .name", text: "Kame 2"))
-    expect tab.texts(css("#level-heading h2")) == ["Kame 2"]
+    expect inspected(tab) == "Kame 2"
     if tab.is_visible("Back to the levels") { tab.click("Back to the levels") }
   }
 }
@@ -100,7 +100,7 @@ fn expect_all_in_reach(tab: BrowserTab, height: Int) {
   tab.click("Gather Every")
   expect tab.count(css(".stair")) == min(8, before + 1)
   tab.click(css(".tile .name", text: "Every"))
-  expect tab.texts(css("#level-heading h2")) == ["Every"]
+  expect inspected(tab) == "Every"
   if tab.is_visible("Back to the levels") { tab.click("Back to the levels") }
   if tab.is_visible("Filter") {
     for press in ["Filter", "Back to the levels"] { tab.click(press) }

@@ -2,7 +2,7 @@ import random { Rng }
 import test_tabs { BrowserTab, css, wait }
 import ../helpers { scattered }
 import ../notation { write_rows }
-import ./fixture { open_studio, store_levels }
+import ./fixture { listed, open_studio, store_levels }
 
 with test_tabs
 
@@ -13,11 +13,11 @@ test "typed levels are solved, folded together and kept" {
   expect tab.texts(css(".findings")) == ["2 levels"]
   tab.click("Save and solve")
   wait(1s)
-  expect tab.texts(css(".tile .name")) == ["Boat"]
+  expect listed(tab) == ["Boat"]
   tab.reload()
   wait(1s)
   expect tab.texts(css(".summary")) == ["1 distinct level, with 1 duplicate folded in"]
-  expect tab.texts(css(".tile .name")) == ["Boat"]
+  expect listed(tab) == ["Boat"]
 }
 
 test "a mistake is pointed out, and can't be saved" {
@@ -73,13 +73,13 @@ test "saving asks before it replaces what another tab saved while the editor was
   tab.type("Levels as text", "Boat\naa\n\nCrane\nabba")
   tab.click("Save and solve")
   wait(1s)
-  expect other.texts(css(".tile .name")) == ["Boat", "Kite"]
+  expect listed(other) == ["Boat", "Kite"]
   tab.click("Keep editing")
   expect tab.value("Levels as text") == "Boat\naa\n\nCrane\nabba"
   tab.click("Save and solve")
   tab.click("Replace")
   wait(1s)
-  expect other.texts(css(".tile .name")) == ["Boat", "Crane"] and tab.count(css(".editor")) == 0
+  expect listed(other) == ["Boat", "Crane"] and tab.count(css(".editor")) == 0
 }
 
 // Two tabs only ever add levels, and she declines every question, so none may go missing.
@@ -126,7 +126,7 @@ test "an editor that she hasn't changed closes at once, whatever another tab has
   other.click("Save and solve")
   tab.click("Cancel")
   wait(1s)
-  expect tab.count(css(".editor")) == 0 and tab.texts(css(".tile .name")) == ["Kite"]
+  expect tab.count(css(".editor")) == 0 and listed(tab) == ["Kite"]
 }
 
 test "a reload asks first, but only while there are changes that aren't saved" {

@@ -1,15 +1,8 @@
 import test_tabs { BrowserTab, css, wait }
 import ../helpers { lesson_levels }
-import ./fixture { open_studio, save_levels }
+import ./fixture { gathered, listed, open_studio, save_levels, stairs_with_roles, tiles_with_roles }
 
 with test_tabs
-
-// Each tile's name, and then its role if it has one.
-fn tiles(tab: BrowserTab) -> List<Text> {
-  List.filled_by(tab.count(css(".tile")), i => {
-    tab.texts(css(".tile:nth-child({i + 1}) :is(.name, .role)")).join(": ")
-  })
-}
 
 fn ticks(tab: BrowserTab) -> List<Trick> {
   Trick.all.filter(trick => tab.is_checked("Knows {trick.label}"))
@@ -18,7 +11,7 @@ fn ticks(tab: BrowserTab) -> List<Trick> {
 test "nothing is known at first, and each solved tile has its role" {
   tab = open_studio(lesson_levels)
   expect ticks(tab) == []
-  expect tiles(tab) == [
+  expect tiles_with_roles(tab) == [
     "Half: Teaches Double", "Ends: Practice", "Fan: Teaches Double", "Fork: Too soon",
     "Step: Too soon", "Stack: Teaches Cover-up", "Coil: Too soon", "Gap: Teaches Tuck",
     "Sleeve: Too soon", "Checkers",
@@ -27,15 +20,15 @@ test "nothing is known at first, and each solved tile has its role" {
 
 test "a tick outlasts a reload, changes roles but no tag, and can be taken off" {
   tab = open_studio(lesson_levels)
-  (before, tags) = (tiles(tab), tab.texts(css(".tile .tag")))
+  (before, tags) = (tiles_with_roles(tab), tab.texts(css(".tile .tag")))
   tab.click("Knows Double")
   tab.reload()
   wait(1s)
   expect ticks(tab) == [:double] and tab.texts(css(".tile .tag")) == tags
-  expect tiles(tab).filter(tile => not before.has(tile))
+  expect tiles_with_roles(tab).filter(tile => not before.has(tile))
     == ["Half: Practice", "Fan: Practice", "Step: Teaches Cover-up"]
   tab.click("Knows Double")
-  expect ticks(tab) == [] and tiles(tab) == before
+  expect ticks(tab) == [] and tiles_with_roles(tab) == before
 }
 
 test "two tabs tick for one player" {
@@ -75,29 +68,22 @@ test "the facet counts each role for the ticks, and its choices add up" {
 
   expect tab.is_disabled("Teaches Double")
   for choice in ["Teaches Cover-up", "Teaches Tuck"] { tab.click(choice) }
-  expect tab.texts(css(".tile .name")) == ["Step", "Stack", "Gap"]
+  expect listed(tab) == ["Step", "Stack", "Gap"]
   expect role_counts(tab) == "3 2 1 0 0 0 0 3"
 }
 
 test "a role narrows with the other facets and follows the ticks, which Clear all leaves" {
   tab = open_studio(lesson_levels)
   for choice in ["3 folds", "Too soon"] { tab.click(choice) }
-  expect tab.texts(css(".tile .name")) == ["Coil", "Sleeve"]
+  expect listed(tab) == ["Coil", "Sleeve"]
   expect role_counts(tab) == "0 1 1 0 0 0 0 2"
   expect tab.texts(css(".column .count"))[..5].join("") == "02200"
   tab.click("Knows Tuck")
-  expect tab.texts(css(".tile .name")) == ["Sleeve"]
+  expect listed(tab) == ["Sleeve"]
   tab.click("Remove Too soon")
   expect tab.count(css(".tile")) == 4
   tab.click("Clear all")
   expect ticks(tab) == [:tuck]
-}
-
-// Each stair's name, and then its role if it has one.
-fn stairs(tab: BrowserTab) -> List<Text> {
-  List.filled_by(tab.count(css(".stair")), i => {
-    tab.texts(css(".run li:nth-child({i + 1}) :is(.label, .role)")).join(": ")
-  })
 }
 
 fn too_soon(tab: BrowserTab) -> Text { tab.texts(css(".too-soon")).join("") }
@@ -110,7 +96,7 @@ fn open_with_five_gathered() -> BrowserTab {
 
 test "in the tray the player also knows what earlier levels teach, within the limit" {
   tab = open_with_five_gathered()
-  expect stairs(tab) == [
+  expect stairs_with_roles(tab) == [
     "Half: Teaches Double",
     "Fork: Too soon",
     "Step: Teaches Cover-up",
@@ -118,25 +104,29 @@ test "in the tray the player also knows what earlier levels teach, within the li
     "Checkers",
   ]
 
-  expect too_soon(tab) == "1 too soon" and tiles(tab).has("Step: Too soon")
+  expect too_soon(tab) == "1 too soon" and tiles_with_roles(tab).has("Step: Too soon")
   tab.click("Take out Half")
-  expect stairs(tab) == ["Fork: Too soon", "Step: Too soon", "Stack: Teaches Cover-up", "Checkers"]
+  expect stairs_with_roles(tab)
+    == ["Fork: Too soon", "Step: Too soon", "Stack: Teaches Cover-up", "Checkers"]
   expect too_soon(tab) == "2 too soon"
   tab.click("Limit of 2 folds")
   wait(1s)
-  expect stairs(tab) == ["Fork: Too soon", "Step: Too soon", "Stack", "Checkers"]
+  expect stairs_with_roles(tab) == ["Fork: Too soon", "Step: Too soon", "Stack", "Checkers"]
   expect too_soon(tab) == "2 too soon"
 }
 
 test "the tray's roles follow a drag and a tick" {
   tab = open_studio(lesson_levels)
   for name in ["Half", "Step"] { tab.click("Gather {name}") }
-  expect stairs(tab) == ["Half: Teaches Double", "Step: Teaches Cover-up"] and too_soon(tab) == ""
+  expect stairs_with_roles(tab) == ["Half: Teaches Double", "Step: Teaches Cover-up"]
+    and too_soon(tab) == ""
   tab.focus("Move Half")
   for key in ["space", "right", "space"] { tab.press(key) }
-  expect stairs(tab) == ["Step: Too soon", "Half: Teaches Double"] and too_soon(tab) == "1 too soon"
+  expect stairs_with_roles(tab) == ["Step: Too soon", "Half: Teaches Double"]
+    and too_soon(tab) == "1 too soon"
   tab.click("Knows Cover-up")
-  expect stairs(tab) == ["Step: Teaches Double", "Half: Practice"] and too_soon(tab) == ""
+  expect stairs_with_roles(tab) == ["Step: Teaches Double", "Half: Practice"]
+    and too_soon(tab) == ""
 }
 
 fn details(tab: BrowserTab) -> List<Text> { tab.texts(css(".teaching p, .pager")) }
@@ -159,7 +149,7 @@ test "a level that's gathered in another orientation still has its role in the s
   tab = open_with_five_gathered()
   save_levels(tab, "Stair\nbba\ncca")
   wait(1s)
-  expect tiles(tab) == ["Stair: Too soon"]
+  expect tiles_with_roles(tab) == ["Stair: Too soon"]
   expect details(tab)[0] == "Teaches Cover-up at its place in your sequence"
 }
 
@@ -200,30 +190,29 @@ const sleeve_after_stack = """
 
   """
 
-fn plan_for(tab: BrowserTab, trick: Str) -> Text {
+fn plan_for(tab: BrowserTab, trick: Str) -> List<Text> {
   tab.click("Plan a lesson")
   tab.click("Teach {trick}")
   gathered(tab)
 }
 
-fn gathered(tab: BrowserTab) -> Text { tab.texts(css(".stair .label")).join(", ") }
-
 test "a plan replaces the sequence, and is the same however the library is sorted" {
   tab = open_studio(lesson_levels)
   tab.type("Order", each("As delivered", "Hardest first"))
-  expect plan_for(tab, "Cover-up") == "Stack"
-  expect plan_for(tab, "Double") == "Half, Fan"
-  expect plan_for(tab, "Roll") == "Gap, Coil"
-  expect plan_for(tab, "Hold back") == "Gap, Coil, Sleeve"
-  expect stairs(tab) == ["Gap: Teaches Tuck", "Coil: Teaches Roll", "Sleeve: Teaches Hold back"]
+  expect plan_for(tab, "Cover-up") == ["Stack"]
+  expect plan_for(tab, "Double") == ["Half", "Fan"]
+  expect plan_for(tab, "Roll") == ["Gap", "Coil"]
+  expect plan_for(tab, "Hold back") == ["Gap", "Coil", "Sleeve"]
+  expect stairs_with_roles(tab)
+    == ["Gap: Teaches Tuck", "Coil: Teaches Roll", "Sleeve: Teaches Hold back"]
   tab.click("Knows Double")
-  expect plan_for(tab, "Cover-up") == "Step, Stack"
+  expect plan_for(tab, "Cover-up") == ["Step", "Stack"]
 }
 
 test "a planned lesson is previewed and downloaded with the solution that keeps to the plan" {
   tab = open_studio(lesson_levels)
   tab.click("Knows Tuck")
-  expect plan_for(tab, "Hold back") == "Stack, Sleeve"
+  expect plan_for(tab, "Hold back") == ["Stack", "Sleeve"]
   tab.click("Show Sleeve")
   expect tab.is_visible("Solution 2 of 2")
   tab.click("Download")
@@ -233,28 +222,28 @@ test "a planned lesson is previewed and downloaded with the solution that keeps 
 test "a plan is a step for Undo, but not one that fails or changes nothing, and nor is a tick" {
   tab = open_studio(lesson_levels)
   tab.click("Gather Ends")
-  for trick in ["Double", "Double", "Overhang"] { expect plan_for(tab, trick) == "Half, Fan" }
+  for trick in ["Double", "Double", "Overhang"] { expect plan_for(tab, trick) == ["Half", "Fan"] }
   expect tab.has_text(css(".toast"), "Overhang can't be taught from the levels shown.")
   tab.click("Knows Tuck")
-  expect gathered(tab) == "Half, Fan"
+  expect gathered(tab) == ["Half", "Fan"]
   tab.click("Undo")
-  expect gathered(tab) == "Ends" and tab.is_disabled("Undo")
+  expect gathered(tab) == ["Ends"] and tab.is_disabled("Undo")
 }
 
 test "a plan uses only the levels shown, as they're now drawn" {
   refusal = "Roll can't be taught from the levels shown."
   tab = open_studio(lesson_levels)
   tab.click("Roll required")
-  expect tab.texts(css(".tile .name")) == ["Coil"]
-  expect plan_for(tab, "Roll") == "" and tab.has_text(css(".toast"), refusal)
+  expect listed(tab) == ["Coil"]
+  expect plan_for(tab, "Roll") == [] and tab.has_text(css(".toast"), refusal)
   tab.click("Clear all")
   save_levels(tab, lesson_levels.replace(".a\n..\na.", "..a\n...\n.a."))
   wait(10s)
   expect tab.count(css(".toast")) == 0
-  expect plan_for(tab, "Roll") == "" and tab.has_text(css(".toast"), refusal)
-  expect plan_for(tab, "Hold back") == "Stack, Gap, Sleeve"
+  expect plan_for(tab, "Roll") == [] and tab.has_text(css(".toast"), refusal)
+  expect plan_for(tab, "Hold back") == ["Stack", "Gap", "Sleeve"]
   tab.type("Find by name", "Fan")
-  expect plan_for(tab, "Double") == "Fan"
+  expect plan_for(tab, "Double") == ["Fan"]
 }
 
 test "only unknown tricks are offered, and none while the library is being solved" {
@@ -274,5 +263,5 @@ test "a letter that's typed in the menu doesn't gather a level" {
   tab = open_studio(lesson_levels)
   tab.click("Plan a lesson")
   for key in ["j", "a"] { tab.press(key) }
-  expect gathered(tab) == "" and tab.texts(css(".selected .name")) == ["Half"]
+  expect gathered(tab) == [] and tab.texts(css(".selected .name")) == ["Half"]
 }

@@ -1,15 +1,13 @@
 import json
 import random
 import test_tabs { BrowserTab, css, open_tab, wait }
-import ./fixture { levels, open_studio, save_levels, store_levels }
+import ./fixture { gathered, inspected, levels, open_studio, save_levels, store_levels }
 
 with test_tabs
 
 const add_button = "Add to sequence"
 const remove_button = "Remove from sequence"
 
-fn gathered(tab: BrowserTab) -> List<Text> { tab.texts(css(".stair .label")) }
-fn inspected(tab: BrowserTab) -> Text { tab.texts(css("#level-heading h2")).join("") }
 fn is_marked(tab: BrowserTab) -> Bool { tab.is_visible(css("#level-heading .missing")) }
 
 // Gathers these levels of the sample, and opens Kame 2 while a search hides it.

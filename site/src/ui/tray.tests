@@ -1,11 +1,10 @@
 import json
 import random
 import test_tabs { BrowserTab, becomes_true, css, open_tab, wait }
-import ./fixture { levels, marks, open_studio, store_levels, style_of }
+import ./fixture { gathered, levels, listed, marks, open_studio, store_levels, style_of }
 
 with test_tabs
 
-fn gathered(tab: BrowserTab) -> List<Text> { tab.texts(css(".stair .label")) }
 fn can_undo(tab: BrowserTab) -> Bool { tab.is_visible("Undo") and tab.is_enabled("Undo") }
 
 test "levels are gathered in order of difficulty, and kept" {
@@ -165,7 +164,7 @@ test "a download can be opened again as levels" {
   for name in ["Checkers", "Blanket", "Ends"] { tab.click("Gather {name}") }
   tab.click("Download")
   reopened = open_studio(tab.downloads()[0].text())
-  expect reopened.texts(css(".tile .name")) == ["Ends", "Blanket", "Checkers"]
+  expect listed(reopened) == ["Ends", "Blanket", "Checkers"]
   expect reopened.count(css(".gather[aria-pressed=true]")) == 3
 }
 
