@@ -240,3 +240,22 @@ test "the level that she last opened comes back, though she took out another mea
   tab.type("Find by name", "")
   expect inspected(tab) == "Sleeve"
 }
+
+test "a gathered level can be seen when it's filtered out, and follows the limit" {
+  tab = open_studio()
+  tab.click("Gather Sleeve")
+  tab.click("1 fold")
+  tab.click("Show Sleeve")
+  expect tab.texts(css(".verdict")) == ["3 folds · difficulty 3.83"]
+  tab.click("Limit of 2 folds")
+  wait(1s)
+  expect tab.texts(css(".grade")) == ["Unsolved"]
+}
+
+test "a gathered level that's filtered out still lists its duplicates" {
+  tab = open_studio()
+  tab.click("Gather Ends")
+  tab.click("1 fold")
+  tab.click("Show Ends")
+  expect tab.texts(css(".twins li")) == ["Ends again, turned right"]
+}
