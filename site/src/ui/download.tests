@@ -1,5 +1,6 @@
 import test_tabs { css }
-import ./fixture { listed, open_studio }
+import ../helpers { lesson_levels }
+import ./fixture { gathered, listed, open_studio }
 
 with test_tabs
 
@@ -59,4 +60,38 @@ test "a download can be opened again as levels" {
   reopened = open_studio(tab.downloads()[0].text())
   expect listed(reopened) == ["Ends", "Blanket", "Checkers"]
   expect reopened.count(css(".gather[aria-pressed=true]")) == 3
+}
+
+const sleeve_after_stack = """
+  Sleeve
+  aab
+  b..
+  # 3 folds
+  # Teaches Hold back
+  # Requires: Tuck
+  # Requires: Hold back
+  # 1. Fold the top row over
+  # 2. Fold the left column over
+  # 3. Fold the right column over
+
+  """
+
+test "an earlier lesson changes the solution that's previewed and downloaded" {
+  tab = open_studio(lesson_levels)
+  for press in ["Knows Tuck", "Gather Sleeve", "Sleeve"] { tab.click(press) }
+  expect tab.is_visible("Solution 1 of 2")
+  tab.click("Gather Stack")
+  expect tab.is_visible("Solution 2 of 2")
+  tab.click("Download")
+  expect tab.downloads()[0].text().ends_with(sleeve_after_stack)
+}
+
+test "a planned lesson is previewed and downloaded with the solution that keeps to the plan" {
+  tab = open_studio(lesson_levels)
+  for press in ["Knows Tuck", "Plan a lesson", "Teach Hold back"] { tab.click(press) }
+  expect gathered(tab) == ["Stack", "Sleeve"]
+  tab.click("Show Sleeve")
+  expect tab.is_visible("Solution 2 of 2")
+  tab.click("Download")
+  expect tab.downloads()[0].text().ends_with(sleeve_after_stack)
 }

@@ -1,6 +1,7 @@
 // What the page tests share: a small library, and ways to open the page and read it back.
 import json
 import test_tabs { BrowserTab, css, open_blank_tab, wait }
+import ../tricks { Trick }
 import ./catalog { Sources }
 
 // These are small enough to solve by hand.
@@ -58,6 +59,11 @@ pub fn save_levels(tab: BrowserTab, text: Str) {
   tab.click("Save and solve")
 }
 
+// The tricks that are ticked as known.
+pub fn ticks(tab: BrowserTab) -> List<Trick> {
+  Trick.all.filter(trick => tab.is_checked("Knows {trick.label}"))
+}
+
 // The names on the tiles.
 pub fn listed(tab: BrowserTab) -> List<Text> { tab.texts(css(".tile .name")) }
 
@@ -66,6 +72,9 @@ pub fn gathered(tab: BrowserTab) -> List<Text> { tab.texts(css(".stair .label"))
 
 // The name in the details, which is empty if no level is open.
 pub fn inspected(tab: BrowserTab) -> Text { tab.texts(css("#level-heading h2")).join("") }
+
+// The open level's role, the unknown tricks of its solution, and which solution is previewed.
+pub fn teaching_notes(tab: BrowserTab) -> List<Text> { tab.texts(css(".teaching p, .pager")) }
 
 // Each tile's name, and then its role if it has one.
 pub fn tiles_with_roles(tab: BrowserTab) -> List<Text> {

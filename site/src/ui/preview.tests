@@ -1,5 +1,6 @@
 import test_tabs { css, wait }
-import ./fixture { marks, open_studio, style_of }
+import ../helpers { lesson_levels }
+import ./fixture { marks, open_studio, style_of, teaching_notes }
 
 with test_tabs
 
@@ -67,15 +68,6 @@ test "a level that falls past the limit loses its preview" {
   expect not tab.is_visible("Play") and tab.count(css(".step")) == 0
 }
 
-test "a newly picked level is shown from its top" {
-  tab = open_studio()
-  tab.resize(1440, 600)
-  tab.scroll_by(css(".details"), 0, 500)
-  expect tab.bounding_box(css("#level-heading")).y < 0.0
-  tab.click("Ends")
-  expect tab.bounding_box(css("#level-heading")).y > 60.0
-}
-
 test "the guide shades the next flap, and each thumbnail shows the paper after its fold" {
   tab = open_studio()
   tab.click("Blanket")
@@ -120,4 +112,17 @@ test "a flap's back, its edge and its stamp are drawn where it lands" {
   expect tab.attribute(css(".landed .back"), "d") == "M20 0h10v10h-10zM20 10h10v10h-10z"
   expect tab.attribute(css(".landed .edges"), "d") == "M20 0v10M20 10v10"
   expect style_of(tab, ".stamp") == "--x:2 --y:1 --width:1 --height:1"
+}
+
+test "the preview opens on the first solution with the fewest unknown tricks" {
+  tab = open_studio(lesson_levels)
+  tab.click("Fork")
+  expect teaching_notes(tab)
+    == ["Too soon", "Solution 1 uses 1 unknown trick: Cover-up.", "Solution 1 of 6"]
+  tab.click("Knows Overhang")
+  expect teaching_notes(tab) == ["Practice", "Solution 2 uses no unknown trick.", "Solution 2 of 6"]
+  expect tab.texts(css(".move")) == ["Fold the left column over", "Fold the bottom 2 rows over"]
+  expect tab.texts(css(".tricks .avoidable"))[..2] == ["Cover-up", "Overhang"]
+  tab.click("Previous solution")
+  expect teaching_notes(tab) == ["Practice", "Solution 2 uses no unknown trick.", "Solution 1 of 6"]
 }

@@ -259,3 +259,12 @@ test "a gathered level that's filtered out still lists its duplicates" {
   tab.click("Show Ends")
   expect tab.texts(css(".twins li")) == ["Ends again, turned right"]
 }
+
+test "a newly picked level is shown from its top" {
+  tab = open_studio()
+  tab.resize(1440, 600)
+  tab.scroll_by(css(".details"), 0, 500)
+  expect tab.bounding_box(css("#level-heading")).y < 0.0
+  tab.click("Ends")
+  expect tab.bounding_box(css("#level-heading")).y > 60.0
+}

@@ -1,3 +1,4 @@
+// “Swap for another” on the page. ../swap.tests has the rule itself.
 import json
 import test_tabs { BrowserTab, css, open_tab, wait }
 import ../helpers { swap_levels }
