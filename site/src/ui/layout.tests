@@ -1,9 +1,10 @@
+// Narrow and short windows. test/forced_colors.py has high-contrast themes.
 import json
 import random
-import test_tabs { BrowserTab, css, open_tab, wait }
+import test_tabs { BrowserTab, becomes_true, css, open_tab, wait }
 import ../helpers { long_course }
 import ../tricks { Trick }
-import ./fixture { inspected, open_studio }
+import ./fixture { inspected, listed, open_studio }
 
 with test_tabs
 
@@ -200,4 +201,67 @@ test "where the bar may take two rows, it needs room for both to stay above the 
     tab.scroll_by(css(".gallery"), 0, 1000)
     expect (tab.bounding_box(css(".toolbar")).y == tab.bounding_box(css(".gallery")).y) == stays
   }
+}
+
+test "on a phone, the facets and the level open in drawers, and nothing overflows" {
+  tab = open_studio()
+  tab.resize(360, 740)
+  tab.click("Suggest")
+  tab.click("Filter")
+  tab.click("Cover-up required")
+  tab.click("Back to the levels")
+  expect listed(tab) == ["Blanket"]
+  expect not tab.overflows_horizontally(css("html"))
+  tab.click(css(".tile .name"))
+  expect tab.is_visible("3 folds · difficulty 3.87")
+    and not tab.overflows_horizontally(css(".drawer"))
+}
+
+fn overflowing(tab: BrowserTab, places: List<Text>) -> List<Text> {
+  places.filter(place => tab.overflows_horizontally(css(place)))
+}
+
+test "a plan of eight fits a narrow window, and a refusal doesn't cover the tray's buttons" {
+  set_time_limit(120s)
+  tab = open_studio(long_course)
+  tab.resize(each(320, 390, 830), 740)
+  for press in ["Plan a lesson", "Teach Overhang"] { tab.click(press) }
+  expect tab.count(css(".stair .role")) == 8 and tab.bounding_box(css(".tray")).height < 250.0
+
+  // Without the first lesson, the other seven are too soon.
+  tab.click("Take out Double")
+  tab.click("Gather Five")
+  expect tab.is_visible("7 too soon")
+  expect overflowing(tab, ["html", ".about", ".about .title", ".tile", ".stair", ".role"]) == []
+
+  tab.type("Find by name", "Five")
+  for press in ["Plan a lesson", "Teach Roll"] { tab.click(press) }
+  wait(1s)
+  toast = tab.bounding_box(css(".toast"))
+  expect toast.y + toast.height <= tab.bounding_box(css(".about")).y
+
+  tab.click("Filter")
+  expect overflowing(tab, [".drawer", ".option"]) == []
+  for press in ["Back to the levels", "How it works"] { tab.click(press) }
+  expect overflowing(tab, [".help"]) == []
+}
+
+test "no name is too long for the places that show it" {
+  name = each("seed_000123_", "折り鶴", "Crane and boat ").repeat(8).trim()
+  tab = open_studio("{name}\naa.\n\n{name} again\n.aa")
+  tab.resize(each(1440, 360), 900)
+  tab.click("Suggest")
+  expect overflowing(tab, ["html", ".tile", ".stair"]) == []
+
+  tab.click("Your levels")
+  tab.paste("Levels as text", "\n\n{name}")
+  tab.add_file(name, "text/plain", [255])
+  tab.drop_files(css(".drop-zone"), [name])
+  expect becomes_true(1s, () => tab.count(css(".editor .danger")) == 2)
+  expect overflowing(tab, [".editor"]) == []
+  tab.click("Cancel")
+  tab.click("Discard")
+
+  tab.click(css(".tile .name"))
+  expect overflowing(tab, [".details, .drawer", ".twins"]) == []
 }
