@@ -1,18 +1,22 @@
 // Ways to make levels and folds, which several files' tests share.
 import random
 import ./fold { Edge, Fold }
-import ./level { Ink, Level, Pair, all_spots }
+import ./level { Draft, Ink, Level, Pair, all_spots }
+import ./library { Entry, Library }
 import ./notation { read_drafts }
+import ./solver { Limit }
 import ./tricks { Trick }
 
-// Reads rows that are joined by slashes, as in "a.b/b.a".
-pub fn sheet(rows: Str) -> Level {
-  drafts = read_drafts("Test\n{rows.replace("/", "\n")}") catch mistake {
-    panic("{mistake.reason}")
-  }
-
-  drafts[0].level
+pub fn drafts_of(text: Str) -> List<Draft> {
+  read_drafts(text) catch mistake { panic("{mistake.reason}") }
 }
+
+pub fn library_of(text: Str, limit: Limit = 4) -> Library { Library(drafts_of(text), limit) }
+
+pub fn names(entries: [Entry]) -> List<Text> { entries.map(entry => "{entry.name()}") }
+
+// Reads rows that are joined by slashes, as in "a.b/b.a".
+pub fn sheet(rows: Str) -> Level { drafts_of("Test\n{rows.replace("/", "\n")}")[0].level }
 
 // A level of at least two squares, whose size and marks are chosen by the seed.
 pub fn scattered(seed: u32, largest_side: Int = 6) -> Level {
@@ -37,8 +41,12 @@ pub fn moves(text: Str) -> List<Fold> {
   })
 }
 
-// The levels of the cases in the ticket "Teach one trick at a time".
-pub const lesson_levels: Text = [
+// For a player who knows no trick:
+// - Ends is Practice. Half and Fan teach Double, Stack teaches Cover-up, and Gap teaches Tuck.
+// - Step, Coil and Sleeve each require two tricks, so they're too soon until one has been taught.
+// - Fork requires nothing, but each of its solutions uses some trick, so it's too soon as well.
+// - Checkers is unsolved, and no level requires Overhang.
+pub const levels_of_each_role: Text = [
   "Half/abba",
   "Ends/aabb",
   "Fan/abbacc",
@@ -51,8 +59,13 @@ pub const lesson_levels: Text = [
   "Checkers/ab/ba",
 ].join("\n\n").replace("/", "\n")
 
-// The levels of the cases in the ticket "Swap one level for another like it".
-pub const swap_levels: Text = [
+// The levels on each line take as many folds and require the same tricks, and are easiest first.
+// - Square, Half, Trio and Wide take 1, and require Double. Half and Trio are equally difficult.
+// - Ends, Apart and Fork take 2, and require nothing. Only Fork is too soon at first.
+// - Fan and Tall take 2, and require Double.
+// - Step and Stair take 2, and require Cover-up and Double.
+// - Checkers is unsolved.
+pub const levels_with_stand_ins: Text = [
   "Half/abba",
   "Wide/abba..",
   "Square/ba/ba",

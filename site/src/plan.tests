@@ -1,23 +1,15 @@
 import random
-import ./helpers { lesson_levels, long_course, tricks_numbered }
+import ./helpers { levels_of_each_role, library_of, long_course, names, tricks_numbered }
 import ./library { Library }
-import ./notation { read_drafts }
 import ./sample { sample_batch }
-import ./solver { Limit }
 
 fn planned(shown: [Entry], known: [Trick], goal: Trick) -> Text {
   sequence = plan(shown, TrickSet.of(known), goal) else return "none"
-  names(sequence.entries)
-}
-
-fn names(entries: [Entry]) -> Text { entries.map(entry => "{entry.name()}").join(", ") }
-
-fn library_of(text: Str, limit: Limit = 4) -> List<Entry> {
-  Library(read_drafts(text) catch mistake { panic("{mistake.reason}") }, limit).entries
+  names(sequence.entries).join(", ")
 }
 
 test "a plan has the fewest lessons that lead to the trick, and then practice" {
-  shown = library_of(lesson_levels)
+  shown = library_of(levels_of_each_role).entries
   expect planned(shown, [], :cover_up) == "Stack"
   expect planned(shown, [], :double) == "Half, Fan"
   expect planned(shown, [], :roll) == "Gap, Coil"
@@ -28,12 +20,12 @@ test "a plan has the fewest lessons that lead to the trick, and then practice" {
 
 test "there's no plan from no levels, for a trick that none requires, or for one that's known" {
   expect planned([], [], :double) == "none"
-  expect planned(library_of(lesson_levels), [], :overhang) == "none"
-  expect planned(library_of(lesson_levels), [:double], :double) == "none"
+  expect planned(library_of(levels_of_each_role).entries, [], :overhang) == "none"
+  expect planned(library_of(levels_of_each_role).entries, [:double], :double) == "none"
 }
 
 test "a lesson can't follow a harder one" {
-  shown = library_of(lesson_levels.replace(".a\n..\na.", "..a\n...\n.a."))
+  shown = library_of(levels_of_each_role.replace(".a\n..\na.", "..a\n...\n.a.")).entries
   expect planned(shown, [], :roll) == "none"
   expect planned(shown, [], :hold_back) == "Stack, Gap, Sleeve"
 }
@@ -41,13 +33,13 @@ test "a lesson can't follow a harder one" {
 test "of equally difficult levels the first is taken, and lessons may be equally difficult" {
   // All three are 3.66, and Coil needs the Tuck that either of the others teaches.
   (gap, coil, skew) = ("Gap\n.a\n..\na.", "Coil\nabab", "Skew\nb..\n..b")
-  expect planned(library_of("{coil}\n\n{gap}\n\n{skew}"), [], :roll) == "Gap, Coil"
-  expect planned(library_of("{skew}\n\n{coil}\n\n{gap}"), [], :roll) == "Skew, Coil"
-  expect planned(library_of("{skew}\n\n{coil}\n\n{gap}"), [], :tuck) == "Skew, Gap"
+  expect planned(library_of("{coil}\n\n{gap}\n\n{skew}").entries, [], :roll) == "Gap, Coil"
+  expect planned(library_of("{skew}\n\n{coil}\n\n{gap}").entries, [], :roll) == "Skew, Coil"
+  expect planned(library_of("{skew}\n\n{coil}\n\n{gap}").entries, [], :tuck) == "Skew, Gap"
 }
 
 test "practice stops when the sequence is full" {
-  shown = library_of(long_course, limit: 5)
+  shown = library_of(long_course, limit: 5).entries
   expect planned(shown, [], :overhang) == "Double, Cover, Tucked, Rolled, Held, Hung, Three, Four"
   expect planned(shown, [:double], :overhang)
     == "Cover, Tucked, Rolled, Held, Hung, Three, Four, Five"
@@ -60,8 +52,8 @@ test "the sample has plans for Roll and for Cover-up" {
   expect planned(shown, [:overhang], :cover_up) == "Tsuru 12, Ume 21, Yuki 2"
 }
 
-// What follows plans in the ticket's words, by listing every run of lessons. A level is its
-// position in `shown`.
+// What follows is a slow planner, which keeps to README.md's words and lists every run of lessons.
+// A level is its position in `shown`.
 data Run { levels: List<Size>, known: List<Trick> }
 
 fn difficulty(entry: Entry) -> Int { entry.profile?.difficulty else panic("unsolved") }
@@ -113,10 +105,10 @@ fn slowly_planned(shown: [Entry], known: List<Trick>, goal: Trick) -> Text {
     if levels.size < 8 and easiest(shown, others) is some(at) { levels.push(at) }
   }
 
-  names(levels.map(at => shown[at]))
+  names(levels.map(at => shown[at])).join(", ")
 }
 
-test "any part of the sample, delivered in any order, is planned as the ticket says" {
+test "any part of the sample, delivered in any order, is planned as the slow planner does it" {
   set_time_limit(120s)
   pool = Library(sample_batch, 5).entries.filter(
     entry => entry.profile is none

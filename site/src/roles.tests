@@ -1,11 +1,10 @@
-import ./helpers { lesson_levels, moves, scattered, tricks_numbered }
+import ./helpers { levels_of_each_role, library_of, moves, scattered, tricks_numbered }
 import ./level { Draft }
 import ./library { Library }
-import ./notation { read_drafts }
 import ./sample { sample_batch }
 
 test "with nothing known, a level teaches a trick only if it needs no other" {
-  entries = Library(read_drafts(lesson_levels), 4).entries
+  entries = library_of(levels_of_each_role).entries
   expect entries.map(entry => role_of(entry, TrickSet.of([]))) == [
     :teaches(:double), :practice, :teaches(:double), :too_soon, :too_soon,
     :teaches(:cover_up), :too_soon, :teaches(:tuck), :too_soon, none,
@@ -13,7 +12,7 @@ test "with nothing known, a level teaches a trick only if it needs no other" {
 }
 
 test "a level that requires nothing can be too soon, and its solution follows what's known" {
-  fork = Library(read_drafts(lesson_levels), 4).entries[3]
+  fork = library_of(levels_of_each_role).entries[3]
   profile = fork.profile else panic("unsolved")
   expect Trick.all.all(trick => profile.need(trick) != :required)
   expect given_solution(profile, TrickSet.of([])) == 0
@@ -22,7 +21,7 @@ test "a level that requires nothing can be too soon, and its solution follows wh
   expect profile.solutions[1] == moves("left 1, bottom 2")
 }
 
-// Every role that fits, in the ticket's words. `unknown` has each solution's unknown tricks.
+// Every role that fits, in README.md's words. `unknown` has each solution's unknown tricks.
 fn fitting_roles(unknown: List<List<Trick>>) -> List<Role> {
   var roles = List<Role>()
   if unknown.has([]) { roles.push(:practice) }

@@ -1,25 +1,24 @@
 import random
-import ./helpers { swap_levels, tricks_numbered }
+import ./helpers { drafts_of, levels_with_stand_ins, library_of, names, tricks_numbered }
 import ./level { Draft }
-import ./notation { read_drafts }
 import ./plan { plan }
 import ./sample { sample_batch }
 import ./symmetry { turn_between }
 
-fn drafts_of(text: Str) -> List<Draft> {
-  read_drafts(text) catch mistake { panic("{mistake.reason}") }
-}
-
-fn names(sequence: Sequence?) -> Text {
-  found = sequence else return "none"
-  found.entries.map(entry => "{entry.name()}").join(", ")
-}
-
-// Gathers the ticket's levels by name, and swaps the one at this position.
-fn after_swap(gathered: [Str], at: Size, known: [Trick] = [], text: Str = swap_levels) -> Text {
-  drafts = gathered.filter_map(name => drafts_of(swap_levels).first_where(it => it.name == name))
-  library = Library(drafts_of(text), 4)
-  names(swap(Sequence.restore(drafts, 4), at, TrickSet.of(known), library.entries, library))
+// Gathers some of `levels_with_stand_ins` by name, and swaps the one at this position for one from
+// the library that `text` makes.
+fn after_swap(
+  gathered: [Str],
+  at: Size,
+  known: [Trick] = [],
+  text: Str = levels_with_stand_ins,
+) -> Text {
+  drafts =
+    gathered.filter_map(name => drafts_of(levels_with_stand_ins).first_where(it => it.name == name))
+  library = library_of(text)
+  swapped = swap(Sequence.restore(drafts, 4), at, TrickSet.of(known), library.entries, library)
+    else return "none"
+  names(swapped.entries).join(", ")
 }
 
 test "stand-ins go by difficulty and then by delivery, and round to the first" {
@@ -55,7 +54,7 @@ test "a level is delivered when its first duplicate is, or last if it's not in t
 }
 
 test "there's no stand-in for an unsolved level, or in an empty library" {
-  expect after_swap(["Checkers"], 0, text: "{swap_levels}\n\nOther\ncd\ndc") == "none"
+  expect after_swap(["Checkers"], 0, text: "{levels_with_stand_ins}\n\nOther\ncd\ndc") == "none"
   expect after_swap(["Half"], 0, text: "") == "none"
 }
 
@@ -64,12 +63,12 @@ test "in the sample's plan for Roll, Matsu 26 has a stand-in and Ume 7 has none"
   (library, ticked) = (Library(sample_batch, 4), TrickSet.of([]))
   planned = plan(library.entries, ticked, :roll) else panic("no plan")
   swapped = swap(planned, 2, ticked, library.entries, library) else panic("no stand-in")
-  expect names(swapped) == "Ume 7, Kumo 57, Yuki 36"
+  expect names(swapped.entries) == ["Ume 7", "Kumo 57", "Yuki 36"]
   expect swap(swapped, 0, ticked, library.entries, library) is none
 }
 
-// What follows swaps in the ticket's words. It lines up the library by difficulty, and walks round
-// from the present level, trying each in the sequence.
+// What follows is a slow swap, which keeps to README.md's words. It lines up the library by
+// difficulty, and walks round from the present level, trying each in the sequence.
 fn is_same_sheet(a: Entry, b: Entry) -> Bool { turn_between(a.level(), b.level()) is not none }
 
 fn required(entry: Entry) -> List<Trick> {
@@ -102,7 +101,7 @@ fn slowly_swapped(
   none
 }
 
-test "any sequence, turned or gone from any part of the sample, is swapped as the ticket says" {
+test "any sequence, turned or gone from any part of the sample, is swapped as the slow swap does it" {
   set_time_limit(120s)
   var rng = random.new(17), swaps = 0, refusals = 0
   for _ in 0..30 {

@@ -1,5 +1,5 @@
 import test_tabs { css }
-import ../helpers { lesson_levels }
+import ../helpers { levels_of_each_role }
 import ./fixture { gathered, listed, open_studio }
 
 with test_tabs
@@ -77,7 +77,7 @@ const sleeve_after_stack = """
   """
 
 test "an earlier lesson changes the solution that's previewed and downloaded" {
-  tab = open_studio(lesson_levels)
+  tab = open_studio(levels_of_each_role)
   for press in ["Knows Tuck", "Gather Sleeve", "Sleeve"] { tab.click(press) }
   expect tab.is_visible("Solution 1 of 2")
   tab.click("Gather Stack")
@@ -87,7 +87,7 @@ test "an earlier lesson changes the solution that's previewed and downloaded" {
 }
 
 test "a planned lesson is previewed and downloaded with the solution that keeps to the plan" {
-  tab = open_studio(lesson_levels)
+  tab = open_studio(levels_of_each_role)
   for press in ["Knows Tuck", "Plan a lesson", "Teach Hold back"] { tab.click(press) }
   expect gathered(tab) == ["Stack", "Sleeve"]
   tab.click("Show Sleeve")

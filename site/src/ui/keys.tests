@@ -1,7 +1,7 @@
 // Where the keys j, k, a and ? work, and where they don't.
 import random
 import test_tabs { BrowserTab, css }
-import ../helpers { lesson_levels }
+import ../helpers { levels_of_each_role }
 import ./fixture { gathered, open_studio }
 
 with test_tabs
@@ -79,7 +79,7 @@ test "the keys still work after a tick" {
 }
 
 test "a letter that's typed in the menu doesn't gather a level" {
-  tab = open_studio(lesson_levels)
+  tab = open_studio(levels_of_each_role)
   tab.click("Plan a lesson")
   for key in ["j", "a"] { tab.press(key) }
   expect gathered(tab) == [] and tab.texts(css(".selected .name")) == ["Half"]

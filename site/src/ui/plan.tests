@@ -1,6 +1,6 @@
 // “Plan a lesson” on the page. ../plan.tests has the rule itself.
 import test_tabs { BrowserTab, css, wait }
-import ../helpers { lesson_levels }
+import ../helpers { levels_of_each_role }
 import ../tricks { Trick }
 import ./fixture { gathered, listed, open_studio, save_levels, stairs_with_roles }
 
@@ -13,7 +13,7 @@ fn plan_for(tab: BrowserTab, trick: Str) -> List<Text> {
 }
 
 test "a plan replaces the sequence, and is the same however the library is sorted" {
-  tab = open_studio(lesson_levels)
+  tab = open_studio(levels_of_each_role)
   tab.type("Order", each("As delivered", "Hardest first"))
   expect plan_for(tab, "Cover-up") == ["Stack"]
   expect plan_for(tab, "Double") == ["Half", "Fan"]
@@ -26,7 +26,7 @@ test "a plan replaces the sequence, and is the same however the library is sorte
 }
 
 test "a plan is a step for Undo, but not one that fails or changes nothing, and nor is a tick" {
-  tab = open_studio(lesson_levels)
+  tab = open_studio(levels_of_each_role)
   tab.click("Gather Ends")
   for trick in ["Double", "Double", "Overhang"] { expect plan_for(tab, trick) == ["Half", "Fan"] }
   expect tab.has_text(css(".toast"), "Overhang can't be taught from the levels shown.")
@@ -38,12 +38,12 @@ test "a plan is a step for Undo, but not one that fails or changes nothing, and 
 
 test "a plan uses only the levels shown, as they're now drawn" {
   refusal = "Roll can't be taught from the levels shown."
-  tab = open_studio(lesson_levels)
+  tab = open_studio(levels_of_each_role)
   tab.click("Roll required")
   expect listed(tab) == ["Coil"]
   expect plan_for(tab, "Roll") == [] and tab.has_text(css(".toast"), refusal)
   tab.click("Clear all")
-  save_levels(tab, lesson_levels.replace(".a\n..\na.", "..a\n...\n.a."))
+  save_levels(tab, levels_of_each_role.replace(".a\n..\na.", "..a\n...\n.a."))
   wait(10s)
   expect tab.count(css(".toast")) == 0
   expect plan_for(tab, "Roll") == [] and tab.has_text(css(".toast"), refusal)

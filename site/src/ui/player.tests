@@ -1,11 +1,11 @@
 import test_tabs { css, wait }
-import ../helpers { lesson_levels }
+import ../helpers { levels_of_each_role }
 import ./fixture { open_studio, ticks, tiles_with_roles }
 
 with test_tabs
 
 test "a tick outlasts a reload, changes roles but no tag, and can be taken off" {
-  tab = open_studio(lesson_levels)
+  tab = open_studio(levels_of_each_role)
   (before, tags) = (tiles_with_roles(tab), tab.texts(css(".tile .tag")))
   tab.click("Knows Double")
   tab.reload()

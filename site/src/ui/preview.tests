@@ -1,5 +1,5 @@
 import test_tabs { css, wait }
-import ../helpers { lesson_levels }
+import ../helpers { levels_of_each_role }
 import ./fixture { marks, open_studio, style_of, teaching_notes }
 
 with test_tabs
@@ -115,7 +115,7 @@ test "a flap's back, its edge and its stamp are drawn where it lands" {
 }
 
 test "the preview opens on the first solution with the fewest unknown tricks" {
-  tab = open_studio(lesson_levels)
+  tab = open_studio(levels_of_each_role)
   tab.click("Fork")
   expect teaching_notes(tab)
     == ["Too soon", "Solution 1 uses 1 unknown trick: Cover-up.", "Solution 1 of 6"]

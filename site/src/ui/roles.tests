@@ -1,6 +1,6 @@
 // Roles on the tiles, in the facet, in the tray and in the details. ../roles.tests has the rule.
 import test_tabs { BrowserTab, css, wait }
-import ../helpers { lesson_levels }
+import ../helpers { levels_of_each_role }
 import ./fixture {
   listed, open_studio, save_levels, stairs_with_roles, teaching_notes, ticks, tiles_with_roles,
 }
@@ -8,7 +8,7 @@ import ./fixture {
 with test_tabs
 
 test "nothing is known at first, and each solved tile has its role" {
-  tab = open_studio(lesson_levels)
+  tab = open_studio(levels_of_each_role)
   expect ticks(tab) == []
   expect tiles_with_roles(tab) == [
     "Half: Teaches Double", "Ends: Practice", "Fan: Teaches Double", "Fork: Too soon",
@@ -20,7 +20,7 @@ test "nothing is known at first, and each solved tile has its role" {
 fn role_counts(tab: BrowserTab) -> Text { tab.texts(css(".roles .count")).join(" ") }
 
 test "the facet counts each role for the ticks, and its choices add up" {
-  tab = open_studio(lesson_levels)
+  tab = open_studio(levels_of_each_role)
   tab.click("Knows Double")
   tab.reload()
   wait(1s)
@@ -36,7 +36,7 @@ test "the facet counts each role for the ticks, and its choices add up" {
 }
 
 test "a role narrows with the other facets and follows the ticks, which Clear all leaves" {
-  tab = open_studio(lesson_levels)
+  tab = open_studio(levels_of_each_role)
   for choice in ["3 folds", "Too soon"] { tab.click(choice) }
   expect listed(tab) == ["Coil", "Sleeve"]
   expect role_counts(tab) == "0 1 1 0 0 0 0 2"
@@ -52,7 +52,7 @@ test "a role narrows with the other facets and follows the ticks, which Clear al
 fn too_soon(tab: BrowserTab) -> Text { tab.texts(css(".too-soon")).join("") }
 
 fn open_with_five_gathered() -> BrowserTab {
-  tab = open_studio(lesson_levels)
+  tab = open_studio(levels_of_each_role)
   for name in ["Half", "Fork", "Step", "Stack", "Checkers"] { tab.click("Gather {name}") }
   tab
 }
@@ -79,7 +79,7 @@ test "in the tray the player also knows what earlier levels teach, within the li
 }
 
 test "the tray's roles follow a drag and a tick" {
-  tab = open_studio(lesson_levels)
+  tab = open_studio(levels_of_each_role)
   for name in ["Half", "Step"] { tab.click("Gather {name}") }
   expect stairs_with_roles(tab) == ["Half: Teaches Double", "Step: Teaches Cover-up"]
     and too_soon(tab) == ""

@@ -1,7 +1,7 @@
 // “Swap for another” on the page. ../swap.tests has the rule itself.
 import json
 import test_tabs { BrowserTab, css, open_tab, wait }
-import ../helpers { swap_levels }
+import ../helpers { levels_with_stand_ins }
 import ./fixture { gathered, inspected, open_studio, save_levels }
 
 with test_tabs
@@ -11,7 +11,7 @@ const swap_button = "Swap for another"
 fn is_refused(tab: BrowserTab) -> Bool { tab.is_visible("There's nothing shown to swap it for.") }
 
 // Gathers these levels, and opens the details of the first.
-fn open_with(names: [Str], text: Str = swap_levels) -> BrowserTab {
+fn open_with(names: [Str], text: Str = levels_with_stand_ins) -> BrowserTab {
   tab = open_studio(text)
   for name in names { tab.click("Gather {name}") }
   tab.click("Show {names[0]}")
@@ -97,7 +97,7 @@ test "each swap is a step among the others, and a refusal neither adds one nor l
 }
 
 test "a stand-in is among the levels that a search shows" {
-  tab = open_studio(swap_levels)
+  tab = open_studio(levels_with_stand_ins)
   tab.click("Gather Half")
   tab.type("Find by name", "Wide")
   tab.click("Show Half")
@@ -119,7 +119,7 @@ test "a level that a filter hides keeps its turn in the order of delivery" {
 
 test "a level that she has deleted counts as delivered last, and Undo brings it back marked" {
   tab = open_with(["Half"])
-  save_levels(tab, swap_levels.replace("Half\nabba\n\n", ""))
+  save_levels(tab, levels_with_stand_ins.replace("Half\nabba\n\n", ""))
   wait(1s)
   tab.click("Show Half")
   expect swapped(tab) == ["Wide"] and tab.count(css(".missing")) == 0
@@ -165,7 +165,7 @@ test "on a phone, with eight levels gathered, the drawer stays open on the stand
 test "the button keeps the focus, and stays under the pointer however long a name is" {
   set_time_limit(120s)
   long_name = "Crane and boat ".repeat(8).trim()
-  tab = open_with(["Half"], text: swap_levels.replace("Trio", long_name))
+  tab = open_with(["Half"], text: levels_with_stand_ins.replace("Trio", long_name))
   tab.resize(each(1440, 390), 800)
   tab.click("Show Half")
   wait(1s)
