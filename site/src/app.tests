@@ -35,3 +35,19 @@ test "no run of clicks and keys makes the page panic" {
   set_time_limit(5m)
   open_studio().run_random_steps(150)
 }
+
+const readme: Str = embed "../../README.md"
+
+test "the lesson in README.md goes as it's shown there" {
+  set_time_limit(5m)
+  [_, pasted, _, downloaded, _] = readme.split_text("```\n").list() else panic("not two examples")
+  tab = open_tab("/")
+  tab.resize(1440, 900)
+  for press in ["Your levels", "Include the sample batch"] { tab.click(press) }
+  tab.paste("Levels as text", pasted)
+  tab.click("Save and solve")
+  wait(1s)
+  expect listed(tab) == ["Half", "Coil", "Gap"]
+  for press in ["Plan a lesson", "Teach Roll", "Download"] { tab.click(press) }
+  expect tab.downloads()[0].name == "sequence.txt" and tab.downloads()[0].text() == downloaded
+}
