@@ -1,3 +1,4 @@
+// Which level is open in the details, and when they stay on one that she has taken out.
 import json
 import random
 import test_tabs { BrowserTab, css, open_tab, wait }
@@ -8,7 +9,92 @@ with test_tabs
 const add_button = "Add to sequence"
 const remove_button = "Remove from sequence"
 
+const three_levels = "Half\nabba\n\nEnds\naabb\n\nSleeve\naab\nb.."
+
 fn is_marked(tab: BrowserTab) -> Bool { tab.is_visible(css("#level-heading .missing")) }
+
+test "two levels that have one name are told apart by their sheets" {
+  tab = open_studio("Twin\nabba\n\nTwin\naabb\n\nLast\naa.")
+  tab.press("j")
+  expect tab.count(css(".tile.selected")) == 1
+  expect tab.texts(css(".verdict")) == ["2 folds · difficulty 2.33"]
+  tab.press("a")
+  expect tab.texts(css(".stair :is(.label, .grade)")) == ["Twin", "2.33"]
+  for _ in 0..2 { tab.press("j") }
+  expect inspected(tab) == "Last"
+  tab.click("Show Twin")
+  expect tab.texts(css(".selected .difficulty")) == ["2.33"]
+}
+
+test "a hidden level is open while it's gathered, and the first tile is once its × takes it out" {
+  tab = open_studio(three_levels)
+  tab.click("Gather Sleeve")
+  tab.type("Find by name", "a")
+  tab.click("Show Sleeve")
+  expect inspected(tab) == "Sleeve" and tab.count(css(".tile.selected")) == 0
+  tab.click("Take out Sleeve")
+  expect inspected(tab) == "Half"
+}
+
+test "from a level that has no tile, both j and k go to the first tile" {
+  tab = open_studio(three_levels)
+  tab.click("Gather Half")
+  tab.type("Find by name", "e")
+  tab.click("Show Half")
+  tab.press(each("k", "j"))
+  expect inspected(tab) == "Ends"
+}
+
+test "a gathered level can be seen when it's filtered out, and follows the limit" {
+  tab = open_studio()
+  tab.click("Gather Sleeve")
+  tab.click("1 fold")
+  tab.click("Show Sleeve")
+  expect tab.texts(css(".verdict")) == ["3 folds · difficulty 3.83"]
+  tab.click("Limit of 2 folds")
+  wait(1s)
+  expect tab.texts(css(".grade")) == ["Unsolved"]
+}
+
+test "a gathered level that's filtered out still lists its duplicates" {
+  tab = open_studio()
+  tab.click("Gather Ends")
+  tab.click("1 fold")
+  tab.click("Show Ends")
+  expect tab.texts(css(".twins li")) == ["Ends again, turned right"]
+}
+
+test "a gathered level keeps its old name, and selects the tile that has its very sheet" {
+  tab = open_studio("Boat\naabb")
+  tab.click("Gather Boat")
+  save_levels(tab, "Half\nabba\n\nShip\naabb\n\nLast\naa.")
+  wait(1s)
+  tab.click("Show Boat")
+  expect inspected(tab) == "Boat" and tab.texts(css(".selected .name")) == ["Ship"]
+  tab.press("j")
+  expect inspected(tab) == "Half"
+
+  save_levels(tab, "Half\nabba\n\nBoat\nbbaa")
+  wait(1s)
+  tab.click("Show Boat")
+  expect inspected(tab) == "Boat" and tab.count(css(".tile.selected")) == 0
+}
+
+test "a stand-in stays open when its swap is undone" {
+  tab = open_studio("Half\nabba\n\nWide\nabba..")
+  for press in ["Gather Half", "Swap for another", "Undo"] { tab.click(press) }
+  expect gathered(tab) == ["Half"] and inspected(tab) == "Wide"
+  expect tab.is_visible(add_button) and not tab.is_visible("Swap for another")
+}
+
+test "a newly picked level is shown from its top" {
+  tab = open_studio()
+  tab.resize(1440, 600)
+  tab.scroll_by(css(".details"), 0, 500)
+  expect tab.bounding_box(css("#level-heading")).y < 0.0
+  tab.click("Ends")
+  expect tab.bounding_box(css("#level-heading")).y > 60.0
+}
 
 // Gathers these levels of the sample, and opens Kame 2 while a search hides it.
 fn open_hidden_kame(names: [Str], width: Int = 1440) -> BrowserTab {
@@ -174,63 +260,6 @@ test "a level that she takes out during a solve is then labeled by the new limit
   expect inspected(tab) == "Sleeve" and tab.texts(css(".verdict")) == ["Unsolved within 2 folds"]
 }
 
-const three_levels = "Half\nabba\n\nEnds\naabb\n\nSleeve\naab\nb.."
-
-test "two levels that have one name are told apart by their sheets" {
-  tab = open_studio("Twin\nabba\n\nTwin\naabb\n\nLast\naa.")
-  tab.press("j")
-  expect tab.count(css(".tile.selected")) == 1
-  expect tab.texts(css(".verdict")) == ["2 folds · difficulty 2.33"]
-  tab.press("a")
-  expect tab.texts(css(".stair :is(.label, .grade)")) == ["Twin", "2.33"]
-  for _ in 0..2 { tab.press("j") }
-  expect inspected(tab) == "Last"
-  tab.click("Show Twin")
-  expect tab.texts(css(".selected .difficulty")) == ["2.33"]
-}
-
-test "a hidden level is open while it's gathered, and the first tile is once its × takes it out" {
-  tab = open_studio(three_levels)
-  tab.click("Gather Sleeve")
-  tab.type("Find by name", "a")
-  tab.click("Show Sleeve")
-  expect inspected(tab) == "Sleeve" and tab.count(css(".tile.selected")) == 0
-  tab.click("Take out Sleeve")
-  expect inspected(tab) == "Half"
-}
-
-test "from a level that has no tile, both j and k go to the first tile" {
-  tab = open_studio(three_levels)
-  tab.click("Gather Half")
-  tab.type("Find by name", "e")
-  tab.click("Show Half")
-  tab.press(each("k", "j"))
-  expect inspected(tab) == "Ends"
-}
-
-test "a stand-in stays open when its swap is undone" {
-  tab = open_studio("Half\nabba\n\nWide\nabba..")
-  for press in ["Gather Half", "Swap for another", "Undo"] { tab.click(press) }
-  expect gathered(tab) == ["Half"] and inspected(tab) == "Wide"
-  expect tab.is_visible(add_button) and not tab.is_visible("Swap for another")
-}
-
-test "a gathered level keeps its old name, and selects the tile that has its very sheet" {
-  tab = open_studio("Boat\naabb")
-  tab.click("Gather Boat")
-  save_levels(tab, "Half\nabba\n\nShip\naabb\n\nLast\naa.")
-  wait(1s)
-  tab.click("Show Boat")
-  expect inspected(tab) == "Boat" and tab.texts(css(".selected .name")) == ["Ship"]
-  tab.press("j")
-  expect inspected(tab) == "Half"
-
-  save_levels(tab, "Half\nabba\n\nBoat\nbbaa")
-  wait(1s)
-  tab.click("Show Boat")
-  expect inspected(tab) == "Boat" and tab.count(css(".tile.selected")) == 0
-}
-
 test "the level that she last opened comes back, though she took out another meanwhile" {
   tab = open_studio(three_levels)
   for press in ["Gather Half", "Sleeve"] { tab.click(press) }
@@ -239,32 +268,4 @@ test "the level that she last opened comes back, though she took out another mea
   expect gathered(tab) == [] and inspected(tab) == "Half"
   tab.type("Find by name", "")
   expect inspected(tab) == "Sleeve"
-}
-
-test "a gathered level can be seen when it's filtered out, and follows the limit" {
-  tab = open_studio()
-  tab.click("Gather Sleeve")
-  tab.click("1 fold")
-  tab.click("Show Sleeve")
-  expect tab.texts(css(".verdict")) == ["3 folds · difficulty 3.83"]
-  tab.click("Limit of 2 folds")
-  wait(1s)
-  expect tab.texts(css(".grade")) == ["Unsolved"]
-}
-
-test "a gathered level that's filtered out still lists its duplicates" {
-  tab = open_studio()
-  tab.click("Gather Ends")
-  tab.click("1 fold")
-  tab.click("Show Ends")
-  expect tab.texts(css(".twins li")) == ["Ends again, turned right"]
-}
-
-test "a newly picked level is shown from its top" {
-  tab = open_studio()
-  tab.resize(1440, 600)
-  tab.scroll_by(css(".details"), 0, 500)
-  expect tab.bounding_box(css("#level-heading")).y < 0.0
-  tab.click("Ends")
-  expect tab.bounding_box(css("#level-heading")).y > 60.0
 }
